@@ -1,0 +1,213 @@
+// A week of play. Each day has four digs, then up to two midnight moves, and then a raid.
+import ./cards { Card }
+import ./hole { Hole }
+import ./neighbor { Clue, MentalMap, Neighbor }
+import ./stash { Stash, copies_in }
+import ./week { Day, Hour, Week }
+import ./yard { Gap, Spot }
+
+pub const moves_per_night = 2
+
+pub type Dig = bury(slot: Int) | pretend | unearth
+pub type Move = dig(Spot, Dig) | carry(from: Spot, to: Spot) | sleep | wake
+pub type Phase = daylight(Hour) | midnight(moves_left: Int) | raided | over
+
+pub type Refusal =
+  | wrong_time
+  | no_such_card
+  | mouth_full
+  | hole_full
+  | hole_empty
+  | same_hole
+  | too_tired
+
+// The diary has the whole truth. It's for the player, and the neighbor never reads it.
+pub type Deed = buried(Card) | pretended | unearthed(Card)
+pub type Entry = dug(Spot, Deed, was_seen: Bool) | carried(Card, from: Spot, to: Spot)
+
+// `holes` and `map` are as they stood just before the raid.
+pub data Night {
+  day: Day,
+  diary: List<Entry>,
+  holes: [Hole; 5],
+  map: MentalMap,
+  target: Spot,
+  loot: List<Card>,
+}
+
+pub type Game {
+  pub readonly week: Week,
+  pub readonly neighbor: Neighbor,
+  pub readonly stash: Stash,
+  pub readonly day: Day = :monday,
+  pub readonly phase: Phase = :daylight(:dawn),
+  pub readonly clues: List<Clue> = [],
+  pub readonly diary: List<Entry> = [],
+  pub readonly nights: List<Night> = [],
+}
+  // There's exactly one raid a night.
+  claim @nights.size == Int(@day) + if @phase is :raided | :over { 1 } else { 0 }
+
+pub fn Game.new(week: Week, neighbor: Neighbor) -> Game {
+  claim result.clues.is_empty()
+
+  var stash = Stash()
+  stash.add_finds(week.finds[0])
+  Game { week, neighbor, stash }
+}
+
+// Where the neighbor is peeking now. He doesn't at night.
+pub fn Game.gap(self) -> Gap? {
+  :daylight(hour) = @phase else return none
+  @week.gap_at(@day, hour)
+}
+
+pub fn Game.is_watched(self, spot: Spot) -> Bool {
+  @gap() is some(gap) and @week.yard.is_in_sight(gap, spot)
+}
+
+// Why a move can't be made, or none if it can.
+pub fn Game.refusal(self, move: Move) -> Refusal? {
+  match (move, @phase) {
+    (:dig(spot, dig), :daylight(_)) => @dig_refusal(spot, dig)
+    (:carry(from, to), :midnight(_)) => @carry_refusal(from, to)
+    (:sleep, :midnight(_)) | (:wake, :raided) => none
+    else => :wrong_time
+  }
+}
+
+fn Game.dig_refusal(self, spot: Spot, dig: Dig) -> Refusal? {
+  match dig {
+    :bury(slot) if slot < 0 or slot >= @stash.mouth.size => :no_such_card
+    :bury(_) if @stash.hole(spot).is_full() => :hole_full
+    :unearth => @lift_refusal(spot)
+    else => none
+  }
+}
+
+fn Game.carry_refusal(self, from: Spot, to: Spot) -> Refusal? {
+  if @lift_refusal(from) is some(refusal) { return refusal }
+  if from == to { return :same_hole }
+  if @stash.hole(to).is_full() { return :hole_full }
+  none
+}
+
+// Why you can't take the top card of a hole in your mouth, or none if you can.
+pub fn Game.lift_refusal(self, spot: Spot) -> Refusal? {
+  if @phase is :midnight(moves_left) and moves_left <= 0 { return :too_tired }
+  if not @stash.has_room() { return :mouth_full }
+  if @stash.hole(spot).is_empty() { return :hole_empty }
+  none
+}
+
+// This is the only way to change a game, so its claims are the rules of the whole page.
+pub fn Game.play(edit self, move: Move) -> Bool {
+  claim result == (old @refusal(move) is none)
+  claim if not result { identical(self, old self) }
+  claim identical(@week, old @week) and @neighbor == old @neighbor
+  claim if result { @clues == old @clues + (old self).clues_given_by(move) }
+  claim every spot: Spot {
+    if result { @stash.hole(spot).cards == (old self).pile_after(move, spot) }
+  }
+
+  // No card is ever lost or copied, and new ones come only with the morning.
+  claim every card: Card {
+    @stash.copies(card)
+      == old @stash.copies(card)
+        + if @day == old @day { 0 } else { copies_in(@week.finds[Int(@day)], card) }
+  }
+
+  if @refusal(move) is not none { return false }
+  match move {
+    :dig(spot, dig) => @dig(spot, dig)
+    :carry(from, to) => @carry(from, to)
+    :sleep => @raid()
+    :wake => @wake()
+  }
+
+  true
+}
+
+// All that the neighbor learns from a move. It doesn't depend on what kind of dig he saw.
+spec fn Game.clues_given_by(self, move: Move) -> [Clue] {
+  match (move, @phase) {
+    (:dig(spot, _), :daylight(hour))
+      if @week.yard.is_in_sight(@week.patrols[Int(@day)][Int(hour)], spot) => [Clue.saw_dig(spot)]
+    (:sleep, _) => {
+      found = @stash.hole(@suspect()).cards.size
+      [Clue.raided(@suspect(), found, max(found - 2, 0))]
+    }
+    else => []
+  }
+}
+
+// The hole that the clues point to.
+spec fn Game.suspect(self) -> Spot { @neighbor.mental_map(@clues).target() }
+
+// A pile only ever changes at its top.
+spec fn Game.pile_after(self, move: Move, spot: Spot) -> [Card] {
+  pile = @stash.hole(spot).cards
+  match move {
+    :dig(at, :bury(slot)) if at == spot => pile + [@stash.mouth[slot]]
+    :dig(at, :unearth) if at == spot => pile[..pile.size - 1]
+    :carry(from, _) if from == spot => pile[..pile.size - 1]
+    :carry(from, to) if to == spot =>
+      pile + [@stash.hole(from).cards[@stash.hole(from).cards.size - 1]]
+    :sleep if @suspect() == spot => pile[..max(pile.size - 2, 0)]
+    else => pile
+  }
+}
+
+fn Game.dig(edit self, spot: Spot, dig: Dig) {
+  proved require @refusal(:dig(spot, dig)) is none
+
+  :daylight(hour) = @phase else panic("a dig is refused after dark")
+  was_seen = @is_watched(spot)
+  if was_seen { @clues.push(:saw_dig(spot)) }
+  deed: Deed = match dig {
+    :bury(slot) => :buried(@stash.bury(slot, spot))
+    :pretend => :pretended
+    :unearth => :unearthed(@stash.unearth(spot))
+  }
+
+  @diary.push(:dug(spot, deed, was_seen))
+  if hour.next() is some(next) {
+    @phase = :daylight(next)
+  } else {
+    @stash.tidy()
+    @phase = :midnight(moves_per_night)
+  }
+}
+
+fn Game.carry(edit self, from: Spot, to: Spot) {
+  proved require @refusal(:carry(from, to)) is none
+
+  :midnight(moves_left) = @phase else panic("a carry is refused except at midnight")
+  card = @stash.carry(from, to)
+  @diary.push(:carried(card, from, to))
+  @phase = :midnight(moves_left - 1)
+}
+
+fn Game.raid(edit self) {
+  proved require @phase is :midnight(_)
+
+  map = @neighbor.mental_map(@clues)
+  target = map.target()
+  holes = @stash.holes
+  loot = @stash.steal(target)
+  @clues.push(:raided(target, holes[Int(target)].cards.size, @stash.hole(target).cards.size))
+  @nights.push(Night { day: @day, diary: replace(edit @diary, []), holes, map, target, loot })
+  @phase = :raided
+}
+
+fn Game.wake(edit self) {
+  proved require @phase == :raided
+
+  if @day.next() is some(day) {
+    @stash.add_finds(@week.finds[Int(day)])
+    @day = day
+    @phase = :daylight(:dawn)
+  } else {
+    @phase = :over
+  }
+}
