@@ -1,0 +1,37 @@
+// The neighbor can't cheat. These compare two games that have looked the same from the fence,
+// whatever each one's holes really hold. Nothing here runs.
+import ./game { Dig, Game, Move }
+import ./yard { Spot }
+
+spec fn look_alike(a: Game, b: Game) -> Bool {
+  a.week.yard == b.week.yard
+    and a.week.patrols == b.week.patrols
+    and a.neighbor == b.neighbor
+    and a.day == b.day
+    and a.phase == b.phase
+    and a.clues == b.clues
+}
+
+spec fn allows(game: Game, move: Move) -> Bool { game.refusal(move) is none }
+
+fn after(take game: Game, move: Move) -> Game {
+  _ = game.play(move)
+  game
+}
+
+pub proof fn a_pretend_dig_looks_real(a: Game, b: Game, spot: Spot, real: Dig) {
+  require look_alike(a, b) and allows(a, :dig(spot, real))
+  claim allows(b, :dig(spot, :pretend))
+  claim look_alike(after(a, :dig(spot, real)), after(b, :dig(spot, :pretend)))
+}
+
+pub proof fn hidden_moves_leave_no_clue(game: Game, spot: Spot, dig: Dig, other: Spot) {
+  claim if not game.is_watched(spot) { after(game, :dig(spot, dig)).clues == game.clues }
+  claim after(game, :carry(spot, other)).clues == game.clues
+}
+
+pub proof fn the_truth_never_sways_a_raid(a: Game, b: Game) {
+  require a.neighbor == b.neighbor and a.clues == b.clues
+  require allows(a, :sleep) and allows(b, :sleep)
+  claim after(a, :sleep).nights.last()?.target == after(b, :sleep).nights.last()?.target
+}
