@@ -9,7 +9,7 @@
   --paper: light-dark(#fffaf0, #2c231d);
 }
 
-body { background: light-dark(#f7ead2, #1c1612); }
+html, body { background: light-dark(#f7ead2, #1c1612); }
 
 main { max-width: 90rem; margin: 0 auto; padding: 0 1rem 1rem; }
 
@@ -24,3 +24,11 @@ main { max-width: 90rem; margin: 0 auto; padding: 0 1rem 1rem; }
   .top h1 { font-size: 1.15rem; }
   .table { grid-template-columns: minmax(0, 1fr); gap: 0.5rem; }
 }
+
+aside { display: flex; flex-direction: column; gap: 0.75rem; }
+.panel { padding: 0.85rem 1rem; border-radius: 1rem; background: var(--paper); box-shadow: 0 2px 10px #3a26181c; }
+h2 { font-size: 1.05rem; font-weight: 700; }
+h3 { font: 700 0.7rem var(--font-sans); letter-spacing: 0.06em; text-transform: uppercase; color: var(--muted-foreground); }
+
+.score { margin-inline-start: auto; white-space: nowrap; }
+.score strong { font: 700 1.5em var(--font-heading); }

@@ -1,5 +1,6 @@
 // Steps that the page tests share.
 import test_tabs { BrowserTab, TestColor, css, open_tab, wait }
+import ./rules/yard { Spot }
 
 // Yard 7 has props at 25, 55 and 75. On Monday and Tuesday the neighbor can't see Poppy or Tulip at
 // dawn, Daisy or Tulip in the morning, Daisy or Iris in the afternoon, and Clover or Iris at dusk.
@@ -15,4 +16,31 @@ pub fn open_yard() -> BrowserTab {
 pub fn pixel(tab: BrowserTab, canvas: Str, percent: F64, y: F64, height: F64 = 760.0) -> TestColor {
   box = tab.bounding_box(css(canvas))
   tab.color_at(css(canvas), box.width * percent / 100.0, box.height * y / height)
+}
+
+pub fn pick(tab: BrowserTab, spots: [Spot]) {
+  for spot in spots { tab.click(css(".hole.{spot.name}")) }
+}
+
+// What the page says is in a hole, from the top down.
+pub fn pile(tab: BrowserTab, spot: Spot) -> Text {
+  tab.name_of(css(".hole.{spot.name}")).cut_text(": ").1 else panic("a hole's name has a colon")
+}
+
+pub fn prompt(tab: BrowserTab) -> Text { tab.texts(css(".turn [role=status]")).join("") }
+
+// The kinds of the cards that are drawn in a hole, from the bottom up, as told by their paper.
+pub fn drawn_pile(tab: BrowserTab, spot: Spot) -> List<Text> {
+  [0, 1, 2, 3, 4, 5, 6].filter_map(
+    level => paper_kind(pixel(tab, "#yard", F64(spot.x) - 2.8, 659.0 - 39.0 * F64(level)))
+  )
+}
+
+pub fn paper_kind(color: TestColor) -> Text? {
+  match (color.r, color.g, color.b) {
+    (0xff, 0xc9, 0xcf) => "sock"
+    (0xc3, 0xe2, 0xf7) => "bone"
+    (0xd3, 0xee, 0xb0) => "ball"
+    else => none
+  }
 }

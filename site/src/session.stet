@@ -1,6 +1,30 @@
-// The game that's being played.
+// The game that's being played, and what the player is about to do in it.
 import router
-import ./rules/game { Game }
+import ./rules/game { Dig, Game, Move, Refusal }
 import ./rules/week { deal }
+import ./rules/yard { Spot }
 
 pub var game = Game(deal(router.query("yard")?.to_int() else 1), :biscuit)
+
+// This is the kind of dig that picking a hole will make.
+pub var tool = Dig.bury(0)
+pub var refusal: Refusal? = none
+
+pub fn choose(tool: Dig) {
+  @tool = tool
+  @refusal = none
+}
+
+pub fn pick_hole(spot: Spot) { play(:dig(spot, @tool)) }
+
+fn play(move: Move) {
+  @refusal = @game.refusal(move)
+  if not @game.play(move) { return }
+
+  // Bluffs often come in pairs, so the second shouldn't bury a card by surprise.
+  if move is not :dig(_, :pretend) { @tool = usual_tool(@game) }
+}
+
+fn usual_tool(game: Game) -> Dig {
+  if game.stash.mouth.is_empty() { :pretend } else { :bury(0) }
+}

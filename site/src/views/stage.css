@@ -1,5 +1,6 @@
 .stage {
   position: relative;
+  container-type: size;
   height: clamp(30rem, 100dvh - 5.25rem, min(56rem, 76vw));
   border-radius: 1rem;
   overflow: hidden;
@@ -11,3 +12,37 @@ canvas { display: block; width: 100%; height: 100%; }
 @media (max-width: 52rem) {
   .stage { height: clamp(22rem, 100dvh - 20rem, 125vw); }
 }
+
+/* Each hole's button lies over its strip of the picture. */
+.holes { position: absolute; inset: 42% 0 0; display: grid; grid-template-columns: repeat(5, 20%); }
+
+.hole {
+  all: unset;
+  display: flex;
+  flex-direction: column;
+  align-items: center;
+  justify-content: end;
+  padding-bottom: 1.4cqh;
+  border-radius: 0.9rem;
+  color: #fff3df;
+  font-size: clamp(0.7rem, 2.4cqh, 1.1rem);
+  font-weight: 700;
+  line-height: 1.4;
+  cursor: pointer;
+  touch-action: manipulation;
+  user-select: none;
+}
+
+.hole:focus-visible { outline: 3px solid #ffe27a; outline-offset: -3px; }
+
+@media (hover: hover) {
+  .hole:hover { background: linear-gradient(transparent, #ffffff24); }
+}
+
+.forecast { display: flex; align-items: center; height: 1.55em; }
+.forecast span { display: flex; padding: 0.15em; border-radius: 1em; color: #a9998a; }
+.forecast .watched { color: #ffe27a; }
+.forecast .past { opacity: 0.2; }
+.forecast .now { padding: 0.25em; background: #35704a; color: #fff; }
+.forecast .now.watched { background: #ffe27a; color: #3a2618; }
+.forecast :global(svg) { width: 1em; height: 1em; }

@@ -1,8 +1,12 @@
-// The canvas that shows the yard.
+// The canvas that shows the yard, with a button over each hole.
 import browser
+import icons { Icon }
 import ../picture/brush { Brush }
 import ../picture/scene
+import ../rules/week { Hour }
+import ../rules/yard { Spot }
 import ../session
+import ../words
 
 fn animate(canvas: HTMLCanvasElement) {
   brush = Brush { pen: canvas.get_context("2d") else return }
@@ -15,5 +19,37 @@ fn animate(canvas: HTMLCanvasElement) {
 pub view Stage() {
   <section class="stage">
     <canvas id="yard" role="img" aria-label="The yard" on.mount={await animate(element)}></canvas>
+    <div class="holes">
+      for spot in Spot.all {
+        <button
+          class="hole {spot.name}"
+          aria-label={words.describe_hole(session.game, spot)}
+          on.click={session.pick_hole(spot)}
+        >
+          {spot.label}
+          <Forecast spot={spot}/>
+        </button>
+      }
+    </div>
   </section>
+}
+
+// There's an eye for each of today's digs, which is open if he'll see this hole then.
+view Forecast(spot: Spot) {
+  <span class="forecast">
+    if session.game.phase is :daylight(now) {
+      for hour in Hour.all {
+        week = session.game.week
+        is_watched = week.yard.is_in_sight(week.gap_at(session.game.day, hour), spot)
+        <span
+          class.watched={is_watched}
+          class.now={hour == now}
+          class.past={Int(hour) < Int(now)}
+          title="{hour.label}: {words.sight(is_watched)}"
+        >
+          if is_watched { <Icon name={icons.eye}/> } else { <Icon name={icons.eye_closed}/> }
+        </span>
+      }
+    }
+  </span>
 }
