@@ -32,3 +32,6 @@ h3 { font: 700 0.7rem var(--font-sans); letter-spacing: 0.06em; text-transform: 
 
 .score { margin-inline-start: auto; white-space: nowrap; }
 .score strong { font: 700 1.5em var(--font-heading); }
+
+.rival { display: flex; align-items: center; gap: 0.6rem; }
+.rival p { font-size: 0.85rem; line-height: 1.3; }

@@ -44,3 +44,11 @@ pub fn paper_kind(color: TestColor) -> Text? {
     else => none
   }
 }
+
+// Ends Monday with a bone, a sock and a ball in Clover, where he saw all three go.
+pub fn careless_monday(tab: BrowserTab) { pick(tab, [:clover, :clover, :clover, :iris]) }
+
+pub fn sleep_through_raid(tab: BrowserTab) {
+  tab.click("Go to sleep")
+  wait(4s)
+}

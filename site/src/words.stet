@@ -1,6 +1,7 @@
 // What the page says about a game.
 import ./rules/cards { Card }
-import ./rules/game { Dig, Game, Refusal }
+import ./rules/game { Dig, Entry, Game, Night, Refusal }
+import ./rules/neighbor { Neighbor }
 import ./rules/yard { Spot }
 
 pub table excuse(refusal: Refusal) -> Str {
@@ -33,4 +34,50 @@ pub fn sight(is_watched: Bool) -> Str {
 // What a screen reader says for a hole.
 pub fn describe_hole(game: Game, spot: Spot) -> Text {
   "{spot.label}, {sight(game.is_watched(spot))}: {describe_pile(game.stash.hole(spot).cards)}"
+}
+
+pub fn midnight_prompt(game: Game, lifted: Spot?) -> Text {
+  if lifted is some(from) and game.stash.hole(from).cards.last() is some(card) {
+    return "Where should the {card.label()} go? Pick {from.label} again to put it back."
+  }
+
+  if game.phase == :midnight(0) { return "That's all for tonight. Did you fool him?" }
+  if not game.stash.has_room() {
+    return "With your mouth full, you can't move anything tonight."
+  }
+
+  "He can't see you now. Pick a hole to move its top card, or go to sleep."
+}
+
+pub fn describe_loot(loot: [Card]) -> Text {
+  match loot {
+    [] => "found nothing"
+    [first, second] if first == second => "stole two {first.label()}s"
+    else => "stole " + loot.map(card => "a {card.label()}").join(" and ")
+  }
+}
+
+pub fn describe_raid(neighbor: Neighbor, night: Night) -> Text {
+  "{neighbor.label} raided {night.target.label} and {describe_loot(night.loot)}."
+}
+
+pub fn raid_news(game: Game, night: Night) -> Text {
+  left = game.stash.hole(night.target).cards.size
+  raid = describe_raid(game.neighbor, night)
+  if left > 0 { "{raid} He saw {left} more down there!" } else { raid }
+}
+
+pub fn describe_entry(entry: Entry) -> Text {
+  match entry {
+    :dug(spot, :buried(card), _) => "Buried a {card.label()} at {spot.label}"
+    :dug(spot, :pretended, _) => "Pretended at {spot.label}"
+    :dug(spot, :unearthed(card), _) => "Dug up a {card.label()} at {spot.label}"
+    :carried(card, from, to) => "Moved a {card.label()}, {from.label} to {to.label}"
+  }
+}
+
+pub table habit(neighbor: Neighbor) -> Str {
+  :biscuit => "A scatterbrain. Overnight he forgets half of what he knew."
+  :pepper  => "A bookkeeper. He never forgets a dig, so they add up all week."
+  :baron   => "A skeptic. Once a hole disappoints him, digs there count for less."
 }

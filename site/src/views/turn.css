@@ -14,6 +14,9 @@ h2 small { font: 0.8rem var(--font-sans); white-space: nowrap; }
 .ball { background: #d3eeb0; }
 
 .face {
+  display: flex;
+  align-items: center;
+  justify-content: center;
   flex-direction: column;
   gap: 0.3rem;
   width: 5.75rem;

@@ -1,5 +1,6 @@
 // The panel that says what to do now, with the cards in your mouth.
 import icons { Icon }
+import ../rules/cards { Card }
 import ../rules/game { Dig }
 import ../rules/stash { mouth_size }
 import ../rules/week { Hour }
@@ -8,20 +9,68 @@ import ../words
 import ./sketch { Thing }
 
 pub view Turn() {
-  <section class="panel turn">
-    if session.game.phase is :daylight(hour) {
-      <h2>
-        "{session.game.day.label} {hour.name} "
-        <small>"dig {Int(hour) + 1} of {Hour.all.size}"</small>
-      </h2>
-      <Prompt text={words.dig_prompt(session.game, session.tool)}/>
-      <Mouth/>
-      <div class="choices">
-        <Tool dig={:pretend}><Icon name={icons.venetian_mask}/>"Pretend"</Tool>
-        <Tool dig={:unearth}><Icon name={icons.shovel}/>"Dig up"</Tool>
-      </div>
+  <section class="panel turn" tabindex="-1">
+    match session.game.phase {
+      :daylight(hour) => <Daylight hour={hour}/>
+      :midnight(moves_left) => <Midnight moves_left={moves_left}/>
+      :raided => <Raided/>
+      :over => <h2>"The week is over"</h2>
     }
   </section>
+}
+
+view Daylight(hour: Hour) {
+  <h2>
+    "{session.game.day.label} {hour.name} " <small>"dig {Int(hour) + 1} of {Hour.all.size}"</small>
+  </h2>
+  <Prompt text={words.dig_prompt(session.game, session.tool)}/>
+  <Mouth/>
+  <div class="choices">
+    <Tool dig={:pretend}><Icon name={icons.venetian_mask}/>"Pretend"</Tool>
+    <Tool dig={:unearth}><Icon name={icons.shovel}/>"Dig up"</Tool>
+  </div>
+}
+
+view Midnight(moves_left: Int) {
+  <h2>"Midnight " <small>"{moves_left.with_noun("move", "moves")} left"</small></h2>
+  <Prompt text={words.midnight_prompt(session.game, session.lifted)}/>
+  <Mouth/>
+  <div class="choices">
+    <button class="primary" on.click={session.play(:sleep)}>
+      <Icon name={icons.moon}/>"Go to sleep"
+    </button>
+  </div>
+}
+
+view Raided() {
+  night = session.game.nights.last() else return
+
+  <h2>
+    if night.loot.is_empty() { "Fooled him!" } else { "Robbed!" }
+  </h2>
+  <Prompt text={words.raid_news(session.game, night)}/>
+  <div class="cards">
+    <div class="mouth" role="group" aria-label="In his mouth">
+      <h3>"In his mouth"</h3>
+      for slot in 0..mouth_size { <Face held={night.loot.get(slot)}/> }
+    </div>
+  </div>
+  <div class="choices">
+    <button class="primary" autofocus on.click={session.play(:wake)}>
+      <Icon name={icons.sunrise}/>
+      if session.game.day == :sunday { "See what he was thinking" } else { "Wake up" }
+    </button>
+  </div>
+}
+
+view Face(held: Card?) {
+  if held is some(card) {
+    <div class="face {card.kind.name}" class.golden={card.is_golden}>
+      <Thing card={card}/>{card.label()}
+    </div>
+  } else {
+    <div class="face vacant"></div>
+  }
 }
 
 view Prompt(text: Str) {
@@ -39,12 +88,13 @@ view Mouth() {
     <div class="mouth" role="group" aria-label="In your mouth">
       <h3>"In your mouth"</h3>
       for slot in 0..mouth_size {
-        if session.game.stash.mouth.get(slot) is some(card) {
+        held = session.game.stash.mouth.get(slot)
+        if session.game.phase is :daylight(_) and held is some(card) {
           <Tool dig={:bury(slot)} class="face {card.kind.name}" class.golden={card.is_golden}>
             <Thing card={card}/>{card.label()}
           </Tool>
         } else {
-          <div class="face vacant"></div>
+          <Face held={held}/>
         }
       }
     </div>
