@@ -11,6 +11,8 @@
 
 html, body { background: light-dark(#f7ead2, #1c1612); }
 
+h1, h2, h3, p { margin: 0; }
+
 main { max-width: 90rem; margin: 0 auto; padding: 0 1rem 1rem; }
 
 .top { display: flex; align-items: center; gap: 0.25rem 1.5rem; min-height: 4rem; }
@@ -35,3 +37,4 @@ h3 { font: 700 0.7rem var(--font-sans); letter-spacing: 0.06em; text-transform: 
 
 .rival { display: flex; align-items: center; gap: 0.6rem; }
 .rival p { font-size: 0.85rem; line-height: 1.3; }
+.portrait { width: 4.25rem; flex: none; }

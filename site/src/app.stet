@@ -1,6 +1,7 @@
 import ./session
 import ./views/calendar { Calendar }
 import ./views/diary { Diary }
+import ./views/sketch { Portrait }
 import ./views/stage { Stage }
 import ./views/turn { Turn }
 import ./words
@@ -23,6 +24,7 @@ view Rival() {
   neighbor = session.game.neighbor
 
   <section class="panel rival">
+    <Portrait neighbor={neighbor}/>
     <div>
       <h2>"{neighbor.label}, next door"</h2>
       <p>"{words.habit(neighbor)} He raids the hole that he thinks is fullest."</p>

@@ -1,23 +1,72 @@
-// Paints the whole yard, from back to front.
+// Paints a frame, from back to front.
 import ../rules/game { Game }
-import ../rules/yard { Spot }
-import ./brush { Brush }
+import ../rules/neighbor { Neighbor }
+import ../rules/yard { Gap, Spot }
+import ./brush { Brush, ink }
+import ./dogs { Coat, Pose }
+import ./frame { Frame }
 import ./garden
-import ./layout { Layout, height }
+import ./layout { Layout, lawn_top, prop_row }
 import ./sky
 import ./soil
 
-pub fn draw(brush: Brush, game: Game, seconds: F64) {
-  layout = Layout { width: brush.start(height) }
-  hour = if game.phase is :daylight(now) { F64(Int(now)) } else { 4.0 }
-  sky.draw(brush, layout, hour, seconds)
+pub fn draw(brush: Brush, layout: Layout, game: Game, frame: Frame, seconds: F64) {
+  sky.draw(brush, layout, frame.hour, seconds)
   garden.draw_fence(brush, layout)
+  if frame.gap is some(gap) { draw_watcher(brush, layout, game.neighbor, gap, frame) }
   garden.draw_lawn(brush, layout)
-  if game.gap() is some(gap) { garden.draw_gaze(brush, layout, game.week.yard, gap) }
-  for prop in game.week.yard.props { garden.draw_prop(brush, layout, prop) }
-  soil.draw(brush, layout)
-  sky.draw_night(brush, layout, hour, seconds)
-  for spot in Spot.all {
-    soil.draw_pile(brush, layout, spot, game.stash.hole(spot).cards)
+  if frame.gap is some(gap) {
+    brush.faded(frame.peek, () => garden.draw_gaze(brush, layout, game.week.yard, gap))
   }
+
+  soil.draw(brush, layout)
+  draw_dogs(brush, layout, game.neighbor, frame, seconds, pose => pose.y < prop_row)
+  for prop in game.week.yard.props { garden.draw_prop(brush, layout, prop) }
+  sky.draw_night(brush, layout, frame.hour, seconds)
+  for spot in Spot.all { soil.draw_pile(brush, layout, spot, frame.piles[Int(spot)]) }
+  draw_dogs(brush, layout, game.neighbor, frame, seconds, pose => pose.y >= prop_row)
+  if frame.dog.gait == :sleeping { draw_snores(brush, frame.dog, seconds) }
+  if frame.thief is some(thief) and frame.remark != "" { draw_remark(brush, thief, frame.remark) }
+}
+
+// He ducks behind the lawn, which is painted after him.
+fn draw_watcher(brush: Brush, layout: Layout, neighbor: Neighbor, gap: Gap, frame: Frame) {
+  (x, coat) = (layout.x(gap.x), dogs.coat_of(neighbor))
+  brush.at(x, lawn_top - 44.0 + (1.0 - frame.peek) * 80.0, scale: 1.15, () => {
+    brush.oval(coat.patch, 0.0, 36.0, 20.0, 24.0)
+    for side in [-1.0, 1.0] { brush.oval(coat.fur, side * 13.0, 36.0, 10.0, 7.0) }
+    dogs.draw_face(brush, neighbor, ((frame.dog.x - x) / 150.0).clamp(-1.0, 1.0))
+  })
+}
+
+fn draw_dogs(
+  brush: Brush,
+  layout: Layout,
+  neighbor: Neighbor,
+  frame: Frame,
+  seconds: F64,
+  is_in_layer: fn(Pose) -> Bool,
+) {
+  scale = (layout.width / 850.0).clamp(0.78, 1.0)
+  if is_in_layer(frame.dog) { dogs.draw(brush, Coat.white, frame.dog, scale, seconds) }
+  if frame.thief is some(thief) and is_in_layer(thief) {
+    dogs.draw(brush, dogs.coat_of(neighbor), thief, scale, seconds)
+  }
+}
+
+fn draw_snores(brush: Brush, sleeper: Pose, seconds: F64) {
+  for i in 0..3 {
+    rise = (seconds * 0.4 + F64(i) / 3.0) % 1.0
+    (x, y) = (sleeper.x + sleeper.facing * (44.0 + rise * 30.0), sleeper.y - 48.0 - rise * 46.0)
+    brush.faded(1.2 - rise, () => brush.write("#ffffff", 14.0 + rise * 12.0, x, y, "z"))
+  }
+}
+
+fn draw_remark(brush: Brush, speaker: Pose, remark: Str) {
+  width = F64(remark.size) * 10.0 + 34.0
+  brush.at(speaker.x + speaker.facing * 30.0, speaker.y - 118.0, () => {
+    brush.box("#fffaf0", -width / 2.0, -20.0, width, 40.0, radius: 18.0)
+    brush.shape("#fffaf0", "M-8 19 l8 13 l8 -13 z")
+    brush.write(ink, 19.0, 0.0, 1.0, remark)
+  })
 }

@@ -2,6 +2,8 @@
 import browser
 import icons { Icon }
 import ../picture/brush { Brush }
+import ../picture/frame
+import ../picture/layout { Layout, height }
 import ../picture/scene
 import ../rules/week { Hour }
 import ../rules/yard { Spot }
@@ -12,7 +14,14 @@ fn animate(canvas: HTMLCanvasElement) {
   brush = Brush { pen: canvas.get_context("2d") else return }
   loop {
     now = await Window.next_frame()
-    scene.draw(brush, session.game, now / 1000.0)
+    layout = Layout { width: brush.start(height) }
+    scene.draw(
+      brush,
+      layout,
+      session.game,
+      frame.at_rest(layout, session.game, session.lifted),
+      now / 1000.0,
+    )
   }
 }
 

@@ -1,0 +1,60 @@
+// What the yard looks like at one instant, as plain values.
+import ../rules/cards { Card }
+import ../rules/game { Game }
+import ../rules/yard { Gap, Spot }
+import ./dogs { Pose }
+import ./layout { Layout, ground, prop_row }
+
+// `peek` is how far the neighbor has come up in his gap, from 0 to 1.
+pub data Frame {
+  hour: F64,
+  piles: List<List<Card>>,
+  dog: Pose,
+  gap: Gap?,
+  peek: F64 = 1.0,
+  thief: Pose? = none,
+  remark: Text = "",
+}
+
+// The yard between two moves. A card that's lifted shows in your mouth, and not in its hole.
+pub fn at_rest(layout: Layout, game: Game, lifted: Spot?) -> Frame {
+  var frame = Frame {
+    hour: if game.phase is :daylight(hour) { F64(Int(hour)) } else { 4.0 },
+    piles: game.stash.holes.map(hole => hole.cards),
+    dog: match game.diary.last() {
+      some(:dug(spot, _, _)) | some(:carried(_, _, spot)) => beside(layout, spot)
+      none => at_kennel(layout, game)
+    },
+    gap: game.gap(),
+  }
+
+  frame.dog.carrying = game.stash.mouth
+  if lifted is some(spot) and frame.piles[Int(spot)].pop() is some(card) {
+    frame.dog = Pose { ..beside(layout, spot), carrying: game.stash.mouth + [card] }
+  }
+
+  if game.phase == :raided and game.nights.last() is some(night) {
+    frame.dog.gait = :sleeping
+    frame.thief = Pose { ..beside(layout, night.target), carrying: night.loot }
+    frame.remark = remark(night.loot.size, game.stash.hole(night.target).cards.size)
+  }
+
+  frame
+}
+
+table remark(taken: Int, left: Int) -> Str {
+  0 | _ => "Empty?!"
+  _ | 0 => "Mine now!"
+  _ | _ => "And there's more!"
+}
+
+// A dog stands on the side of a hole that's nearer the middle, so that it stays in the picture.
+pub fn beside(layout: Layout, spot: Spot) -> Pose {
+  facing = if spot.x < 50 { -1.0 } else { 1.0 }
+  Pose { x: layout.x(spot.x) - facing * layout.card_width() * 0.375, y: ground - 10.0, facing }
+}
+
+fn at_kennel(layout: Layout, game: Game) -> Pose {
+  x = game.week.yard.props.first_where(prop => prop.kind == :kennel)?.x else 50
+  Pose { x: layout.x(x), y: prop_row + 36.0, facing: if x > 50 { -1.0 } else { 1.0 } }
+}
