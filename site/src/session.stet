@@ -1,10 +1,17 @@
 // The game that's being played, and what the player is about to do in it.
 import router
+import ./picture/motion { Motion }
+import ./playback { Cue }
 import ./rules/game { Dig, Game, Move, Refusal }
 import ./rules/week { deal }
 import ./rules/yard { Spot }
 
-pub var game = Game(deal(router.query("yard")?.to_int() else 1), :biscuit)
+pub var latest = Game(deal(router.query("yard")?.to_int() else 1), :biscuit)
+
+pub live is_raid_playing = playback.cue?.motion == :raid
+
+// The game as the page's words tell it. They hold back a raid's result until it has been shown.
+pub live game = if @is_raid_playing and playback.cue is some(cue) { cue.game } else { @latest }
 
 // This is the kind of dig that picking a hole will make.
 pub var tool = Dig.bury(0)
@@ -19,7 +26,7 @@ pub fn choose(tool: Dig) {
 }
 
 pub fn pick_hole(spot: Spot) {
-  match @game.phase {
+  match @latest.phase {
     :daylight(_) => play(:dig(spot, @tool))
     :midnight(_) => pick_at_midnight(spot)
     :raided | :over => {}
@@ -29,24 +36,37 @@ pub fn pick_hole(spot: Spot) {
 fn pick_at_midnight(spot: Spot) {
   if @lifted == spot { return put_back() }
   if @lifted is some(from) { return play(:carry(from, spot)) }
-  @refusal = @game.lift_refusal(spot)
-  if @refusal is none { @lifted = spot }
+  @refusal = @latest.lift_refusal(spot)
+  if @refusal is none { lift(spot) }
 }
 
 pub fn put_back() {
-  @lifted = none
+  if @lifted is not none { lift(none) }
   @refusal = none
 }
 
+fn lift(spot: Spot?) {
+  playback.start(Cue { motion: :dig, game: @latest, lifted: @lifted })
+  @lifted = spot
+}
+
 pub fn play(move: Move) {
-  @refusal = @game.refusal(move)
-  if not @game.play(move) { return }
+  @refusal = @latest.refusal(move)
+  cue = Cue { motion: motion_of(move), game: @latest, lifted: @lifted }
+  if not @latest.play(move) { return }
+  playback.start(cue)
   @lifted = none
 
   // Bluffs often come in pairs, so the second shouldn't bury a card by surprise.
-  if move is not :dig(_, :pretend) { @tool = usual_tool(@game) }
+  if move is not :dig(_, :pretend) { @tool = usual_tool(@latest) }
 }
 
 fn usual_tool(game: Game) -> Dig {
   if game.stash.mouth.is_empty() { :pretend } else { :bury(0) }
+}
+
+table motion_of(move: Move) -> Motion {
+  :sleep => :raid
+  :wake  => :sunrise
+  else   => :dig
 }

@@ -1,5 +1,5 @@
-import test_tabs { css }
-import ./driver { careless_monday, open_yard, pick, pile, prompt, sleep_through_raid }
+import test_tabs { css, wait }
+import ./driver { careless_monday, drawn_pile, open_yard, pick, pile, prompt, sleep_through_raid }
 
 with test_tabs
 
@@ -54,4 +54,25 @@ test "a card that's lifted at bedtime stays in its hole" {
   pick(tab, [:iris, :iris, :iris, :iris, :clover])
   expect prompt(tab) == "There's nothing in that hole."
   expect pile(tab, :tulip) == "bone"
+}
+
+test "a raid's result is held back until it has been shown" {
+  tab = open_yard()
+  careless_monday(tab)
+  tab.double_click("Go to sleep")
+  wait(1s)
+  pick(tab, [:clover, :poppy])
+  expect prompt(tab) == "Something is squeezing through the fence."
+  expect pile(tab, :clover) == "ball on sock on bone"
+  expect drawn_pile(tab, :clover) == ["bone", "sock", "ball"]
+  wait(3s)
+  expect pile(tab, :clover) == "bone" and drawn_pile(tab, :clover) == ["bone"]
+}
+
+test "with reduced motion, a raid is over at once" {
+  tab = open_yard()
+  tab.set_reduced_motion(true)
+  careless_monday(tab)
+  tab.click("Go to sleep")
+  expect tab.is_visible("Robbed!")
 }

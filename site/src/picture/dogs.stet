@@ -2,6 +2,7 @@
 import ../rules/cards { Card }
 import ../rules/neighbor { Neighbor }
 import ./brush { Brush, ink }
+import ./layout { scatter }
 import ./treasure
 
 pub table Coat | fur: Str  | patch: Str | muzzle: Str | collar: Str {
@@ -31,6 +32,7 @@ pub data Pose {
 pub fn draw(brush: Brush, coat: Coat, pose: Pose, scale: F64, seconds: F64) {
   brush.at(pose.x, pose.y, scale: scale, facing: pose.facing, () => {
     brush.oval("#12301f44", 4.0, 0.0, 48.0, 7.0)
+    if pose.gait == :digging { draw_dirt(brush, seconds) }
     if pose.gait != :sleeping { draw_legs(brush, coat, pose.gait, seconds) }
     (drop, tilt) = match pose.gait {
       :standing => ((seconds * 3.0).sin(), 0.0)
@@ -45,6 +47,15 @@ pub fn draw(brush: Brush, coat: Coat, pose: Pose, scale: F64, seconds: F64) {
       brush.at(48.0, if is_asleep { 1.0 } else { -24.0 }, () => draw_head(brush, coat, pose))
     })
   })
+}
+
+fn draw_dirt(brush: Brush, seconds: F64) {
+  for i in 0..18 {
+    flight = (seconds * 2.6 + scatter(i, 10)) % 1.0
+    x = 24.0 - flight * (90.0 + scatter(i, 11) * 60.0)
+    y = -flight * (1.1 - flight) * (100.0 + scatter(i, 12) * 180.0)
+    brush.dot(if i % 2 == 0 { "#6b4226" } else { "#a87444" }, x, y, 6.0 - flight * 3.5)
+  }
 }
 
 fn draw_legs(brush: Brush, coat: Coat, gait: Gait, seconds: F64) {

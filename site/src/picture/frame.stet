@@ -5,13 +5,18 @@ import ../rules/yard { Gap, Spot }
 import ./dogs { Pose }
 import ./layout { Layout, ground, prop_row }
 
+// A card on its way up or down a shaft.
+pub data LooseCard { card: Card, spot: Spot, y: F64 }
+
 // `peek` is how far the neighbor has come up in his gap, from 0 to 1.
 pub data Frame {
   hour: F64,
   piles: List<List<Card>>,
+  loose: List<LooseCard> = [],
   dog: Pose,
   gap: Gap?,
   peek: F64 = 1.0,
+  is_noticed: Bool = false,
   thief: Pose? = none,
   remark: Text = "",
 }

@@ -9,6 +9,7 @@ import ./garden
 import ./layout { Layout, lawn_top, prop_row }
 import ./sky
 import ./soil
+import ./treasure
 
 pub fn draw(brush: Brush, layout: Layout, game: Game, frame: Frame, seconds: F64) {
   sky.draw(brush, layout, frame.hour, seconds)
@@ -24,6 +25,14 @@ pub fn draw(brush: Brush, layout: Layout, game: Game, frame: Frame, seconds: F64
   for prop in game.week.yard.props { garden.draw_prop(brush, layout, prop) }
   sky.draw_night(brush, layout, frame.hour, seconds)
   for spot in Spot.all { soil.draw_pile(brush, layout, spot, frame.piles[Int(spot)]) }
+  for loose in frame.loose {
+    brush.at(
+      layout.x(loose.spot.x),
+      loose.y,
+      () => treasure.draw_card(brush, loose.card, layout.card_width()),
+    )
+  }
+
   draw_dogs(brush, layout, game.neighbor, frame, seconds, pose => pose.y >= prop_row)
   if frame.dog.gait == :sleeping { draw_snores(brush, frame.dog, seconds) }
   if frame.thief is some(thief) and frame.remark != "" { draw_remark(brush, thief, frame.remark) }
@@ -36,6 +45,10 @@ fn draw_watcher(brush: Brush, layout: Layout, neighbor: Neighbor, gap: Gap, fram
     brush.oval(coat.patch, 0.0, 36.0, 20.0, 24.0)
     for side in [-1.0, 1.0] { brush.oval(coat.fur, side * 13.0, 36.0, 10.0, 7.0) }
     dogs.draw_face(brush, neighbor, ((frame.dog.x - x) / 150.0).clamp(-1.0, 1.0))
+    if frame.is_noticed {
+      brush.dot("#ffd84d", 0.0, -50.0, 17.0)
+      brush.write(ink, 26.0, 0.0, -48.0, "!")
+    }
   })
 }
 

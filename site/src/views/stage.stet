@@ -2,9 +2,9 @@
 import browser
 import icons { Icon }
 import ../picture/brush { Brush }
-import ../picture/frame
 import ../picture/layout { Layout, height }
 import ../picture/scene
+import ../playback
 import ../rules/week { Hour }
 import ../rules/yard { Spot }
 import ../session
@@ -15,13 +15,9 @@ fn animate(canvas: HTMLCanvasElement) {
   loop {
     now = await Window.next_frame()
     layout = Layout { width: brush.start(height) }
-    scene.draw(
-      brush,
-      layout,
-      session.game,
-      frame.at_rest(layout, session.game, session.lifted),
-      now / 1000.0,
-    )
+    frame = playback.current_frame(layout, session.latest, session.lifted)
+    seconds = if playback.prefers_stillness() { 0.0 } else { now / 1000.0 }
+    scene.draw(brush, layout, session.latest, frame, seconds)
   }
 }
 

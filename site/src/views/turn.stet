@@ -12,6 +12,7 @@ pub view Turn() {
   <section class="panel turn" tabindex="-1">
     match session.game.phase {
       :daylight(hour) => <Daylight hour={hour}/>
+      :midnight(_) if session.is_raid_playing => <Asleep/>
       :midnight(moves_left) => <Midnight moves_left={moves_left}/>
       :raided => <Raided/>
       :over => <h2>"The week is over"</h2>
@@ -40,6 +41,11 @@ view Midnight(moves_left: Int) {
       <Icon name={icons.moon}/>"Go to sleep"
     </button>
   </div>
+}
+
+view Asleep() {
+  <h2>"Shh…"</h2>
+  <Prompt text="Something is squeezing through the fence."/>
 }
 
 view Raided() {
