@@ -1,6 +1,7 @@
 import ./session
 import ./views/calendar { Calendar }
 import ./views/diary { Diary }
+import ./views/reveal { Reveal }
 import ./views/sketch { Portrait }
 import ./views/stage { Stage }
 import ./views/turn { Turn }
@@ -13,10 +14,14 @@ view Page() {
       <Calendar/>
       <p class="score"><strong>"{session.game.stash.points()}"</strong>" points"</p>
     </header>
-    <div class="table">
-      <Stage/>
-      <aside><Turn/><Rival/><Diary/></aside>
-    </div>
+    if session.game.phase == :over {
+      <Reveal game={session.game}/>
+    } else {
+      <div class="table">
+        <Stage/>
+        <aside><Turn/><Rival/><Diary/></aside>
+      </div>
+    }
   </main>
 }
 

@@ -52,3 +52,23 @@ pub fn sleep_through_raid(tab: BrowserTab) {
   tab.click("Go to sleep")
   wait(4s)
 }
+
+// Plays the week with socks in Daisy, bones in Tulip, balls in Iris and a daily bluff at Poppy.
+// Biscuit falls for four of those, and takes six socks from Wednesday to Friday.
+pub fn play_tidy_week(tab: BrowserTab) {
+  days: List<[Spot; 3]> = [
+    [:tulip, :daisy, :iris],
+    [:daisy, :tulip, :daisy],
+    [:daisy, :tulip, :tulip],
+    [:tulip, :tulip, :iris],
+    [:iris, :daisy, :daisy],
+    [:tulip, :iris, :iris],
+    [:iris, :daisy, :iris],
+  ]
+  for day, burials in days {
+    pick(tab, burials)
+    pick(tab, [:poppy])
+    sleep_through_raid(tab)
+    tab.click(if day < 6 { "Wake up" } else { "See what he was thinking" })
+  }
+}

@@ -81,3 +81,29 @@ pub table habit(neighbor: Neighbor) -> Str {
   :pepper  => "A bookkeeper. He never forgets a dig, so they add up all week."
   :baron   => "A skeptic. Once a hole disappoints him, digs there count for less."
 }
+
+pub fn summary(game: Game) -> Text {
+  fooled = game.nights.count(night => night.loot.is_empty())
+  stolen = game.stash.stolen.size.with_noun("card", "cards")
+  "You fooled {game.neighbor.label} on {fooled} of {game.nights.size} nights, and he stole {stolen}."
+}
+
+pub fn fraction(quarters: Int) -> Text {
+  part = ["", "¼", "½", "¾"][quarters % 4]
+  if 0 < quarters < 4 { part } else { "{quarters / 4}{part}" }
+}
+
+expect [0, 1, 4, 6, 11].map(quarters => fraction(quarters)) == ["0", "¼", "1", "1½", "2¾"]
+
+pub fn motive(night: Night) -> Str {
+  best = night.map.at(night.target).quarters
+  if best == 0 {
+    return "With no hunch at all, he tried the hole that he'd ignored for longest."
+  }
+
+  if night.map.hunches.count(hunch => hunch.quarters == best) > 1 {
+    return "His best hunches were tied, and this one had the freshest clue."
+  }
+
+  "It was the fullest hole on his map."
+}

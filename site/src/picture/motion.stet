@@ -91,7 +91,9 @@ fn with_cards_moving(from: Frame, to: Frame, share: F64) -> Frame {
   if share <= 0.0 { return frame }
   for spot in Spot.all {
     (before, after) = (from.piles[Int(spot)], to.piles[Int(spot)])
-    (taller, sunk) = if after.size > before.size { (after, share) } else { (before, 1.0 - share) }
+    is_growing = after.size > before.size
+    taller = if is_growing { after[..] } else { before[..] }
+    sunk = if is_growing { share } else { 1.0 - share }
     settled = min(before.size, after.size)
     frame.piles[Int(spot)].truncate(settled)
     for level in settled..taller.size {

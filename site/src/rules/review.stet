@@ -1,0 +1,39 @@
+// A look back over a finished week.
+import ./game { Game }
+import ./hole { Hole }
+import ./neighbor { MentalMap }
+import ./week { Day }
+import ./yard { Spot }
+
+pub type Chapter = night(Day) | ending
+
+pub fn chapters() -> List<Chapter> { Day.all.map(day => Chapter.night(day)) + [Chapter.ending] }
+
+// His mental map and the truth at the same moment, and the hole that he was about to raid.
+pub data Comparison { map: MentalMap, holes: [Hole; 5], target: Spot? }
+
+pub fn compare(game: Game, chapter: Chapter) -> Comparison {
+  if chapter is :night(day) and game.nights.get(Int(day)) is some(night) {
+    return Comparison { map: night.map, holes: night.holes, target: night.target }
+  }
+
+  Comparison { map: game.neighbor.mental_map(game.clues), holes: game.stash.holes, target: none }
+}
+
+// Sorting your finds with no thought for the neighbor earns about 30 points, and a perfect
+// week 168.
+pub table Rank | label: Str               | least: Int {
+  generous     | "Generous Neighbor"      | 0
+  good         | "Good Dog"               | 30
+  sly          | "Sly Digger"             | 60
+  master       | "Master of Misdirection" | 90
+  legend       | "Legend of the Lawn"     | 130
+}
+
+pub fn rank_for(points: Int) -> Rank {
+  Rank.all.last_where(rank => rank.least <= points) else :generous
+}
+
+pub fn Rank.next(self) -> Rank? { Rank.all.get(Int(self) + 1) }
+
+expect [0, 29, 30, 168].map(points => rank_for(points)) == [:generous, :generous, :good, :legend]

@@ -1,0 +1,98 @@
+// The week's end: your score, and his mental map beside the truth, night by night.
+import browser
+import widgets/tabs
+import ../picture/brush { Brush }
+import ../picture/maps
+import ../rules/game { Game }
+import ../rules/review { Chapter, chapters, compare, rank_for }
+import ../rules/yard { Spot }
+import ../words
+import ./diary { Entries }
+
+type Side = mental | truth
+
+pub view Reveal(game: Game) {
+  var chapter = Chapter.ending
+
+  <div class="reveal">
+    <Verdict game={game}/>
+    <tabs.Tabs
+      id="nights"
+      aria-label="Nights"
+      items={chapters()}
+      selected={@chapter}
+      on.select={@chapter = value}
+    >
+      view label(tab) {
+        if tab is :night(day) { {day.label.first_bytes(3)} } else { "End" }
+      }
+    </tabs.Tabs>
+    <tabs.Panel id="nights">
+      <div class="sides" key={@chapter}>
+        for side in Side.all { <Picture game={game} chapter={@chapter} side={side}/> }
+      </div>
+      <Story game={game} chapter={@chapter}/>
+    </tabs.Panel>
+  </div>
+}
+
+view Verdict(game: Game) {
+  points = game.stash.points()
+
+  <section class="panel verdict" tabindex="-1" autofocus>
+    <div class="medal">"{points}"</div>
+    <div>
+      <h2>{rank_for(points).label}</h2>
+      <p>{words.summary(game)}</p>
+      if rank_for(points).next() is some(next) {
+        <p class="muted">"{next.label} starts at {next.least} points."</p>
+      }
+    </div>
+  </section>
+}
+
+view Picture(game: Game, chapter: Chapter, side: Side) {
+  live comparison = compare(game, chapter)
+
+  fn keep_drawn(canvas: HTMLCanvasElement) {
+    brush = Brush { pen: canvas.get_context("2d") else return }
+    loop {
+      match side {
+        :mental => maps.draw_mental_map(brush, @comparison, game.neighbor)
+        :truth => maps.draw_truth(brush, @comparison, game.neighbor)
+      }
+
+      await Window.wait_for(["resize"])
+    }
+  }
+
+  <figure class="side-{side.name}">
+    <figcaption>
+      if side == :mental { "What {game.neighbor.label} thought" } else { "The truth" }
+    </figcaption>
+    <canvas aria-hidden="true" on.mount={await keep_drawn(element)}></canvas>
+    <ul>
+      for spot in Spot.all {
+        pile = @comparison.holes[Int(spot)].cards
+        <li>
+          "{spot.label} "
+          match side {
+            :mental => <strong>{words.fraction(@comparison.map.at(spot).quarters)}</strong>
+            :truth => <strong title={words.describe_pile(pile)}>"{pile.size}"</strong>
+          }
+        </li>
+      }
+    </ul>
+  </figure>
+}
+
+view Story(game: Game, chapter: Chapter) {
+  <div class="story">
+    if chapter is :night(day) and game.nights.get(Int(day)) is some(night) {
+      <p>"{words.describe_raid(game.neighbor, night)} {words.motive(night)}"</p>
+      <Entries entries={night.diary}/>
+    } else {
+      <p>"This is how the week ended. Pick a night to see both maps just before his raid."</p>
+    }
+  </div>
+}

@@ -1,0 +1,45 @@
+import test_tabs { BrowserTab, TestColor, css, role }
+import ../driver { open_yard, paper_kind, pixel, play_tidy_week }
+
+with test_tabs
+
+fn figures(tab: BrowserTab, side: Side) -> Text {
+  tab.texts(css(".side-{side.name} strong")).join(" ")
+}
+
+fn color(tab: BrowserTab, side: Side, percent: F64, y: F64) -> TestColor {
+  pixel(tab, ".side-{side.name} canvas", percent, y, height: 430.0)
+}
+
+// How many cards in each hole are at least half colored. The point is clear of their markings.
+fn drawn_cards(tab: BrowserTab, side: Side) -> List<Int> {
+  Spot.all.map(spot => [0, 1, 2, 3, 4, 5, 6].count(level => {
+    found = color(tab, side, F64(spot.x) - 3.2, 381.0 - 39.0 * F64(level))
+    paper_kind(found) is not none or (found.r, found.g, found.b) == (0xcf, 0xc6, 0xff)
+  }))
+}
+
+fn crossed_holes(tab: BrowserTab) -> List<Spot> {
+  Spot.all.filter(spot => color(tab, :mental, F64(spot.x), 107.0).g < 100)
+}
+
+test "the week ends with a score, and his mental map beside the truth" {
+  set_time_limit(120s)
+  tab = open_yard()
+  expect tab.count(css(".side-mental")) == 0
+  play_tidy_week(tab)
+  expect tab.texts(css(".verdict")) == [
+    "112 Master of Misdirection You fooled Biscuit on 4 of 7 nights, and he stole 6 cards. "
+      + "Legend of the Lawn starts at 130 points.",
+  ]
+  expect figures(tab, :mental) == "0 ½ 0 0 ½" and drawn_cards(tab, :mental) == [0, 1, 0, 0, 1]
+  expect figures(tab, :truth) == "0 1 0 7 7" and drawn_cards(tab, :truth) == [0, 1, 0, 7, 7]
+  expect crossed_holes(tab) == []
+
+  tab.click(role(:tab, "Thu"))
+  expect figures(tab, :mental) == "1½ 2 0 1 0" and drawn_cards(tab, :mental) == [2, 2, 0, 1, 0]
+  expect figures(tab, :truth) == "0 2 0 6 2" and drawn_cards(tab, :truth) == [0, 2, 0, 6, 2]
+  expect crossed_holes(tab) == [:daisy]
+  expect tab.texts(css(".story p"))
+    == ["Biscuit raided Daisy and stole two socks. It was the fullest hole on his map."]
+}
