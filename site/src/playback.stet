@@ -34,3 +34,8 @@ pub fn current_frame(layout: Layout, game: Game, lifted: Spot?) -> Frame {
   before = @cue else return to
   before.motion.frame(layout, game, at_rest(layout, before.game, before.lifted), to, @progress)
 }
+
+pub fn cancel() {
+  start.stop()
+  @cue = none
+}

@@ -1,29 +1,38 @@
 // The game that's being played, and what the player is about to do in it.
-import router
 import ./picture/motion { Motion }
 import ./playback { Cue }
 import ./rules/game { Dig, Game, Move, Refusal }
-import ./rules/week { deal }
+import ./rules/playthrough { Playthrough }
 import ./rules/yard { Spot }
+import ./saves
 
-pub var latest = Game(deal(router.query("yard")?.to_int() else 1), :biscuit)
+pub live latest = saves.current.replay()
 
 pub live is_raid_playing = playback.cue?.motion == :raid
 
 // The game as the page's words tell it. They hold back a raid's result until it has been shown.
 pub live game = if @is_raid_playing and playback.cue is some(cue) { cue.game } else { @latest }
 
-// This is the kind of dig that picking a hole will make.
-pub var tool = Dig.bury(0)
+// `tool` is the kind of dig that picking a hole will make. A midnight move takes two picks, and
+// `lifted` is the first. The game only changes at the second.
+data Intent { tool: Dig? = none, lifted: Spot? = none, refusal: Refusal? = none }
 
-// A midnight move takes two picks. This is the first, and the game only changes at the second.
-pub var lifted: Spot? = none
-pub var refusal: Refusal? = none
+// An intent lapses as soon as the game moves on, even if it was another tab that moved it.
+var last_intent = (saves.current, Intent {})
+live intent = if @last_intent.0 == saves.current { @last_intent.1 } else { Intent {} }
 
-pub fn choose(tool: Dig) {
-  @tool = tool
-  @refusal = none
+pub live tool = @intent.tool else usual_tool(@latest)
+pub live lifted = @intent.lifted
+pub live refusal = @intent.refusal
+pub live can_undo = @lifted is not none or saves.current.can_undo()
+
+fn intend(intent: Intent) { @last_intent = (saves.current, intent) }
+
+fn usual_tool(game: Game) -> Dig {
+  if game.stash.mouth.is_empty() { :pretend } else { :bury(0) }
 }
+
+pub fn choose(tool: Dig) { intend(Intent { tool }) }
 
 pub fn pick_hole(spot: Spot) {
   match @latest.phase {
@@ -34,35 +43,39 @@ pub fn pick_hole(spot: Spot) {
 }
 
 fn pick_at_midnight(spot: Spot) {
-  if @lifted == spot { return put_back() }
+  if @lifted == spot { return lift(none) }
   if @lifted is some(from) { return play(:carry(from, spot)) }
-  @refusal = @latest.lift_refusal(spot)
-  if @refusal is none { lift(spot) }
-}
-
-pub fn put_back() {
-  if @lifted is not none { lift(none) }
-  @refusal = none
+  if @latest.lift_refusal(spot) is some(why) { refuse(why) } else { lift(spot) }
 }
 
 fn lift(spot: Spot?) {
-  playback.start(Cue { motion: :dig, game: @latest, lifted: @lifted })
-  @lifted = spot
+  animate(:dig)
+  intend(Intent { lifted: spot })
 }
+
+fn refuse(why: Refusal) { intend(Intent { ..@intent, refusal: why }) }
 
 pub fn play(move: Move) {
-  @refusal = @latest.refusal(move)
-  cue = Cue { motion: motion_of(move), game: @latest, lifted: @lifted }
-  if not @latest.play(move) { return }
-  playback.start(cue)
-  @lifted = none
+  if @latest.refusal(move) is some(why) { return refuse(why) }
+  animate(motion_of(move))
+  saves.add(move)
+  if @latest.phase == :over { saves.note_score(@latest.neighbor, @latest.stash.points()) }
 
   // Bluffs often come in pairs, so the second shouldn't bury a card by surprise.
-  if move is not :dig(_, :pretend) { @tool = usual_tool(@latest) }
+  intend(Intent { tool: if move is :dig(_, :pretend) { :pretend } else { none } })
 }
 
-fn usual_tool(game: Game) -> Dig {
-  if game.stash.mouth.is_empty() { :pretend } else { :bury(0) }
+pub fn undo() {
+  if @lifted is not none { return lift(none) }
+  if not @can_undo { return }
+  playback.cancel()
+  saves.undo()
+  intend(Intent {})
+}
+
+// Call this just before the change that it's to show.
+fn animate(motion: Motion) {
+  playback.start(Cue { motion, game: @latest, lifted: @lifted })
 }
 
 table motion_of(move: Move) -> Motion {

@@ -41,6 +41,7 @@ h2 small { font: 0.8rem var(--font-sans); white-space: nowrap; }
 
 .choices { display: flex; gap: 0.5rem; margin-top: auto; }
 .choices button { flex: 1; min-height: 2.75rem; padding-inline: 0.5rem; }
+.choices .undo { flex: 0 0 2.75rem; }
 .choices [aria-pressed="true"] { background: var(--primary); color: var(--primary-foreground); }
 
 @media (max-width: 52rem) {

@@ -29,6 +29,7 @@ view Daylight(hour: Hour) {
   <div class="choices">
     <Tool dig={:pretend}><Icon name={icons.venetian_mask}/>"Pretend"</Tool>
     <Tool dig={:unearth}><Icon name={icons.shovel}/>"Dig up"</Tool>
+    <Undo/>
   </div>
 }
 
@@ -40,6 +41,7 @@ view Midnight(moves_left: Int) {
     <button class="primary" on.click={session.play(:sleep)}>
       <Icon name={icons.moon}/>"Go to sleep"
     </button>
+    <Undo/>
   </div>
 }
 
@@ -67,6 +69,18 @@ view Raided() {
       if session.game.day == :sunday { "See what he was thinking" } else { "Wake up" }
     </button>
   </div>
+}
+
+view Undo() {
+  <button
+    class="undo"
+    aria-label="Undo"
+    title="Undo"
+    disabled={not session.can_undo}
+    on.click={session.undo()}
+  >
+    <Icon name={icons.undo_2}/>
+  </button>
 }
 
 view Face(held: Card?) {

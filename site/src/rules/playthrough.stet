@@ -1,0 +1,27 @@
+// A game as it's saved: how it began, and the moves since. Loading and undoing both replay those
+// through the rules, so neither can reach a state that honest play couldn't.
+import json { Json }
+import ./game { Game, Move }
+import ./neighbor { Neighbor }
+import ./week { deal }
+
+pub data Playthrough is Json { seed: Int, neighbor: Neighbor, moves: List<Move> = [] }
+
+pub fn Playthrough.replay(self) -> Game {
+  var game = Game(deal(@seed), @neighbor)
+  for move in @moves { _ = game.play(move) }
+  game
+}
+
+// Nothing is learned between dawn and bedtime, so that much can be taken back. A raid can't.
+pub fn Playthrough.can_undo(self) -> Bool { @moves.last() is some(:dig(_, _) | :carry(_, _)) }
+
+pub fn Playthrough.undo(edit self) {
+  claim @moves.count(move => move == :sleep) == old @moves.count(move => move == :sleep)
+
+  if @can_undo() { _ = @moves.pop() }
+}
+
+test "any saved moves can be replayed" (saved: Playthrough) {
+  expect saved.replay().nights.size <= saved.moves.count(move => move == :sleep)
+}

@@ -1,0 +1,62 @@
+// The playthrough that's open, which is kept in the browser along with the best scores.
+import router
+import storage
+import ./rules/game { Move }
+import ./rules/neighbor { Neighbor }
+import ./rules/playthrough { Playthrough }
+
+live stored = storage.slot(
+  "week",
+  Playthrough { seed: 0, neighbor: :biscuit },
+  on.outside_change: follow_other_tab(),
+)
+
+live best_scores = storage.slot("best", Map<Text, Int>())
+
+pub var current = opening()
+
+// A link's yard comes first, then the saved week, and then a new one.
+fn opening() -> Playthrough {
+  seed = router.query("yard")?.to_int() else return @stored.found else fresh(:biscuit)
+  neighbor = Neighbor.from_name(router.query("dog") else "") else :biscuit
+  if @stored.found is some(saved) and saved.seed == seed and saved.neighbor == neighbor {
+    return saved
+  }
+
+  Playthrough { seed, neighbor }
+}
+
+fn follow_other_tab() {
+  if @stored.found is some(saved) { @current = saved }
+}
+
+pub fn fresh(neighbor: Neighbor) -> Playthrough {
+  Playthrough { seed: Random.below(1_000_000), neighbor }
+}
+
+pub fn open(playthrough: Playthrough) {
+  @current = playthrough
+  save()
+}
+
+pub fn add(move: Move) {
+  @current.moves.push(move)
+  save()
+}
+
+pub fn undo() {
+  @current.undo()
+  save()
+}
+
+// A link is dropped from the address, or a reload would go back to its yard.
+fn save() {
+  @stored.set(@current)
+  if router.query("yard") is not none { router.replace("/") }
+}
+
+pub fn best_against(neighbor: Neighbor) -> Int? { @best_scores.value.get(neighbor.name) }
+
+pub fn note_score(neighbor: Neighbor, points: Int) {
+  @best_scores.change(best => best[neighbor.name] = max(points, best.get(neighbor.name) else 0))
+}
