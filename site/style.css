@@ -20,13 +20,6 @@ main { max-width: 90rem; margin: 0 auto; padding: 0 1rem 1rem; }
 
 .table { display: grid; grid-template-columns: minmax(0, 1fr) 20rem; gap: 1rem; }
 
-@media (max-width: 52rem) {
-  main { padding: 0 0.5rem 0.5rem; }
-  .top { min-height: 3rem; gap: 0.25rem; }
-  .top h1 { font-size: 1.15rem; }
-  .table { grid-template-columns: minmax(0, 1fr); gap: 0.5rem; }
-}
-
 aside { display: flex; flex-direction: column; gap: 0.75rem; }
 .panel { padding: 0.85rem 1rem; border-radius: 1rem; background: var(--paper); box-shadow: 0 2px 10px #3a26181c; }
 h2 { font-size: 1.05rem; font-weight: 700; }
@@ -34,7 +27,18 @@ h3 { font: 700 0.7rem var(--font-sans); letter-spacing: 0.06em; text-transform: 
 
 .score { margin-inline-start: auto; white-space: nowrap; }
 .score strong { font: 700 1.5em var(--font-heading); }
+.tools { display: flex; }
 
 .rival { display: flex; align-items: center; gap: 0.6rem; }
 .rival p { font-size: 0.85rem; line-height: 1.3; }
 .portrait { width: 4.25rem; flex: none; }
+
+@media (max-width: 52rem) {
+  main { padding: 0 0.5rem 0.5rem; }
+  .top { min-height: 3rem; gap: 0.25rem; }
+  .top h1 { font-size: 1.15rem; }
+  .table { grid-template-columns: minmax(0, 1fr); gap: 0.5rem; }
+  .tools button { min-width: 0; padding-inline: 0.55rem; }
+  .tools span { display: none; }
+  .score { font-size: 0.75rem; }
+}

@@ -1,11 +1,16 @@
+import icons { Icon }
+import widgets/toasts
 import ./session
 import ./views/calendar { Calendar }
 import ./views/diary { Diary }
+import ./views/new_week { Encores, NewWeek }
 import ./views/reveal { Reveal }
 import ./views/sketch { Portrait }
 import ./views/stage { Stage }
 import ./views/turn { Turn }
 import ./words
+
+var is_choosing_week = false
 
 view Page() {
   <main>
@@ -13,15 +18,22 @@ view Page() {
       <h1>"Bury It Again"</h1>
       <Calendar/>
       <p class="score"><strong>"{session.game.stash.points()}"</strong>" points"</p>
+      <div class="tools">
+        <button class="ghost" aria-label="New week" on.click={@is_choosing_week = true}>
+          <Icon name={icons.paw_print}/><span>"New week"</span>
+        </button>
+      </div>
     </header>
     if session.game.phase == :over {
-      <Reveal game={session.game}/>
+      <Reveal game={session.game}><Encores on.new_week={@is_choosing_week = true}/></Reveal>
     } else {
       <div class="table">
         <Stage/>
         <aside><Turn/><Rival/><Diary/></aside>
       </div>
     }
+    if @is_choosing_week { <NewWeek on.close={@is_choosing_week = false}/> }
+    <toasts.ToastList/>
   </main>
 }
 

@@ -50,7 +50,7 @@ pub fn careless_monday(tab: BrowserTab) { pick(tab, [:clover, :clover, :clover, 
 
 pub fn sleep_through_raid(tab: BrowserTab) {
   tab.click("Go to sleep")
-  wait(4s)
+  wait(5s)
 }
 
 // Plays the week with socks in Daisy, bones in Tulip, balls in Iris and a daily bluff at Poppy.
@@ -65,6 +65,7 @@ pub fn play_tidy_week(tab: BrowserTab) {
     [:tulip, :iris, :iris],
     [:iris, :daisy, :iris],
   ]
+  tab.set_frame_rate(1)
   for day, burials in days {
     pick(tab, burials)
     pick(tab, [:poppy])

@@ -73,6 +73,12 @@ pub fn undo() {
   intend(Intent {})
 }
 
+pub fn begin(playthrough: Playthrough) {
+  playback.cancel()
+  saves.open(playthrough)
+  intend(Intent {})
+}
+
 // Call this just before the change that it's to show.
 fn animate(motion: Motion) {
   playback.start(Cue { motion, game: @latest, lifted: @lifted })

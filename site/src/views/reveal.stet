@@ -11,11 +11,11 @@ import ./diary { Entries }
 
 type Side = mental | truth
 
-pub view Reveal(game: Game) {
+pub view Reveal(game: Game, children: view()) {
   var chapter = Chapter.ending
 
   <div class="reveal">
-    <Verdict game={game}/>
+    <Verdict game={game}>children()</Verdict>
     <tabs.Tabs
       id="nights"
       aria-label="Nights"
@@ -36,7 +36,7 @@ pub view Reveal(game: Game) {
   </div>
 }
 
-view Verdict(game: Game) {
+view Verdict(game: Game, children: view()) {
   points = game.stash.points()
 
   <section class="panel verdict" tabindex="-1" autofocus>
@@ -48,6 +48,7 @@ view Verdict(game: Game) {
         <p class="muted">"{next.label} starts at {next.least} points."</p>
       }
     </div>
+    children()
   </section>
 }
 

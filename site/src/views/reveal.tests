@@ -30,7 +30,7 @@ test "the week ends with a score, and his mental map beside the truth" {
   play_tidy_week(tab)
   expect tab.texts(css(".verdict")) == [
     "112 Master of Misdirection You fooled Biscuit on 4 of 7 nights, and he stole 6 cards. "
-      + "Legend of the Lawn starts at 130 points.",
+      + "Legend of the Lawn starts at 130 points. Play again Retry this yard Share it",
   ]
   expect figures(tab, :mental) == "0 ½ 0 0 ½" and drawn_cards(tab, :mental) == [0, 1, 0, 0, 1]
   expect figures(tab, :truth) == "0 1 0 7 7" and drawn_cards(tab, :truth) == [0, 1, 0, 7, 7]

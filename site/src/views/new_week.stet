@@ -1,0 +1,59 @@
+// The ways to begin another week.
+import browser
+import widgets/dialog
+import widgets/toasts
+import ../rules/neighbor { Neighbor }
+import ../rules/playthrough { Playthrough }
+import ../saves
+import ../session
+import ../words
+import ./sketch { Portrait }
+
+pub view NewWeek(on.close) {
+  fn begin(neighbor: Neighbor) {
+    session.begin(saves.fresh(neighbor))
+    on.close()
+  }
+
+  <dialog.Dialog aria-label="New week" on.close={on.close()}>
+    <h2>"Who lives next door?"</h2>
+    if session.game.phase != :over and not saves.current.moves.is_empty() {
+      <p class="danger">"This ends the week that you're playing."</p>
+    }
+    <div class="dogs">
+      for neighbor in Neighbor.all {
+        <button class="rival" aria-label={neighbor.label} on.click={begin(neighbor)}>
+          <Portrait neighbor={neighbor}/>
+          <span>
+            <strong>{neighbor.label}</strong>
+            if saves.best_against(neighbor) is some(best) {
+              <span class="badge">"Your best: {best}"</span>
+            }
+            <small>{words.habit(neighbor)}</small>
+          </span>
+        </button>
+      }
+    </div>
+    <footer><button autofocus on.click={on.close()}>"Cancel"</button></footer>
+  </dialog.Dialog>
+}
+
+// These are offered at the week's end.
+pub view Encores(on.new_week) {
+  <div class="row">
+    <button class="primary" on.click={on.new_week()}>"Play again"</button>
+    <button on.click={session.begin(Playthrough { ..saves.current, moves: [] })}>
+      "Retry this yard"
+    </button>
+    <button on.click={await copy_link()}>"Share it"</button>
+  </div>
+}
+
+fn copy_link() {
+  link = "{window.location.origin}/?yard={saves.current.seed}&dog={saves.current.neighbor.name}"
+  if await Clipboard.write(link) {
+    toasts.show("Link copied. A friend will get the same yard and the same finds.", kind: :success)
+  } else {
+    toasts.show("Send a friend this link: {link}", duration: 0s)
+  }
+}
