@@ -1,8 +1,10 @@
 import icons { Icon }
 import widgets/toasts
+import ./keys
 import ./session
 import ./views/calendar { Calendar }
 import ./views/diary { Diary }
+import ./views/help { Help }
 import ./views/new_week { Encores, NewWeek }
 import ./views/reveal { Reveal }
 import ./views/sketch { Portrait }
@@ -11,14 +13,18 @@ import ./views/turn { Turn }
 import ./words
 
 var is_choosing_week = false
+var is_reading_help = false
 
 view Page() {
-  <main>
+  <main on.keydown={keys.press(event)}>
     <header class="top">
       <h1>"Bury It Again"</h1>
       <Calendar/>
       <p class="score"><strong>"{session.game.stash.points()}"</strong>" points"</p>
       <div class="tools">
+        <button class="ghost" aria-label="How to play" on.click={@is_reading_help = true}>
+          <Icon name={icons.book_open}/><span>"How to play"</span>
+        </button>
         <button class="ghost" aria-label="New week" on.click={@is_choosing_week = true}>
           <Icon name={icons.paw_print}/><span>"New week"</span>
         </button>
@@ -33,6 +39,7 @@ view Page() {
       </div>
     }
     if @is_choosing_week { <NewWeek on.close={@is_choosing_week = false}/> }
+    if @is_reading_help { <Help on.close={@is_reading_help = false}/> }
     <toasts.ToastList/>
   </main>
 }

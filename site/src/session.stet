@@ -32,7 +32,10 @@ fn usual_tool(game: Game) -> Dig {
   if game.stash.mouth.is_empty() { :pretend } else { :bury(0) }
 }
 
-pub fn choose(tool: Dig) { intend(Intent { tool }) }
+pub fn choose(tool: Dig) {
+  if tool is :bury(slot) and slot >= @latest.stash.mouth.size { return }
+  intend(Intent { tool })
+}
 
 pub fn pick_hole(spot: Spot) {
   match @latest.phase {

@@ -15,6 +15,11 @@ pub table excuse(refusal: Refusal) -> Str {
 }
 
 pub fn dig_prompt(game: Game, dig: Dig) -> Text {
+  is_last_chance = game.phase == :daylight(:dusk) and not game.stash.finds.is_empty()
+  instruction(game, dig) + if is_last_chance { " Finds still waiting will be lost." } else { "" }
+}
+
+fn instruction(game: Game, dig: Dig) -> Text {
   match dig {
     :bury(slot) => "Pick a hole to bury the {game.stash.mouth[slot].label()}."
     :pretend => "Pick a hole to pretend at. Let him see you!"

@@ -3,15 +3,17 @@ import icons { Icon }
 import ../rules/game { Entry }
 import ../session
 import ../words
+import ./help { Primer }
 
 pub view Diary() {
   game = session.game
 
   <section class="panel diary" aria-label="Diary" tabindex="0">
+    if game.nights.is_empty() { <Primer/> }
     if game.phase != :raided {
       <h3>"Today"</h3>
       if game.diary.is_empty() {
-        <p class="muted">"No digs yet. The shaded holes are out of his sight."</p>
+        <p class="muted">"No digs yet."</p>
       }
       <Entries entries={game.diary}/>
     }

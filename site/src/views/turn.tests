@@ -39,3 +39,13 @@ test "digging up gives the top card, and a refusal costs no time" {
   expect tab.texts(css(".mouth button")) == ["ball", "sock"]
   expect tab.texts(css(".turn h2")) == ["Monday dusk dig 4 of 4"]
 }
+
+test "the last dig warns of a find that's about to be tidied away" {
+  tab = open_yard()
+  tab.click("Pretend")
+  pick(tab, [:iris, :iris, :iris])
+  expect prompt(tab).ends_with("Finds still waiting will be lost.")
+  pick(tab, [:iris])
+  expect tab.count(css(".find")) == 0 and tab.texts(css(".face")) == ["bone", "sock"]
+  expect prompt(tab) == "With your mouth full, you can't move anything tonight."
+}

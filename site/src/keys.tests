@@ -1,0 +1,32 @@
+import test_tabs { css, wait }
+import ./driver { open_yard, pile, prompt }
+
+with test_tabs
+
+test "a day and a night can be played by keys alone" {
+  tab = open_yard()
+  for key in "w 4 p 1 2 u q 3 5 4 2 s s".split(' ') { tab.press(key) }
+  wait(5s)
+  expect prompt(tab) == "Biscuit raided Clover and stole a bone."
+  tab.press("s")
+  expect pile(tab, :daisy) == "sock" and pile(tab, :iris) == "ball"
+  expect tab.texts(css(".turn h2")) == ["Tuesday dawn dig 1 of 4"]
+}
+
+test "a held key digs once, and a missing card can't be chosen" {
+  tab = open_yard()
+  tab.press("1")
+  tab.key_down("2")
+  tab.key_repeat("2")
+  tab.key_up("2")
+  tab.press("w")
+  expect prompt(tab) == "Pick a hole to bury the ball."
+}
+
+test "keys don't dig behind the help" {
+  tab = open_yard()
+  tab.click("How to play")
+  tab.press("1")
+  tab.click("Let's dig")
+  expect pile(tab, :poppy) == "empty"
+}
