@@ -1,9 +1,12 @@
 // The playthrough that's open, which is kept in the browser along with the best scores.
+import json { Json }
 import router
 import storage
 import ./rules/game { Move }
 import ./rules/neighbor { Neighbor }
 import ./rules/playthrough { Playthrough }
+
+data BestScores is Json { by_neighbor: Map<Neighbor, Int> = Map() }
 
 live stored = storage.slot(
   "week",
@@ -11,7 +14,7 @@ live stored = storage.slot(
   on.outside_change: follow_other_tab(),
 )
 
-live best_scores = storage.slot("best", Map<Text, Int>())
+live best_scores = storage.slot("best", BestScores {})
 
 pub var current = opening()
 
@@ -55,8 +58,11 @@ fn save() {
   if router.query("yard") is not none { router.replace("/") }
 }
 
-pub fn best_against(neighbor: Neighbor) -> Int? { @best_scores.value.get(neighbor.name) }
+pub fn best_against(neighbor: Neighbor) -> Int? { @best_scores.value.by_neighbor.get(neighbor) }
 
 pub fn note_score(neighbor: Neighbor, points: Int) {
-  @best_scores.change(best => best[neighbor.name] = max(points, best.get(neighbor.name) else 0))
+  @best_scores.change(scores => {
+    edit best = scores.by_neighbor.get_or_insert(neighbor, 0)
+    best = max(best, points)
+  })
 }
