@@ -2,6 +2,7 @@ import icons { Icon }
 import widgets/toasts
 import ./keys
 import ./session
+import ./sound
 import ./views/calendar { Calendar }
 import ./views/diary { Diary }
 import ./views/help { Help }
@@ -17,19 +18,7 @@ var is_reading_help = false
 
 view Page() {
   <main on.keydown={keys.press(event)}>
-    <header class="top">
-      <h1>"Bury It Again"</h1>
-      <Calendar/>
-      <p class="score"><strong>"{session.game.stash.points()}"</strong>" points"</p>
-      <div class="tools">
-        <button class="ghost" aria-label="How to play" on.click={@is_reading_help = true}>
-          <Icon name={icons.book_open}/><span>"How to play"</span>
-        </button>
-        <button class="ghost" aria-label="New week" on.click={@is_choosing_week = true}>
-          <Icon name={icons.paw_print}/><span>"New week"</span>
-        </button>
-      </div>
-    </header>
+    <TopBar/>
     if session.game.phase == :over {
       <Reveal game={session.game}><Encores on.new_week={@is_choosing_week = true}/></Reveal>
     } else {
@@ -42,6 +31,29 @@ view Page() {
     if @is_reading_help { <Help on.close={@is_reading_help = false}/> }
     <toasts.ToastList/>
   </main>
+}
+
+view TopBar() {
+  <header class="top">
+    <h1>"Bury It Again"</h1>
+    <Calendar/>
+    <p class="score"><strong>"{session.game.stash.points()}"</strong>" points"</p>
+    <div class="tools">
+      <button class="ghost" aria-label="How to play" on.click={@is_reading_help = true}>
+        <Icon name={icons.book_open}/><span>"How to play"</span>
+      </button>
+      <button class="ghost" aria-label="New week" on.click={@is_choosing_week = true}>
+        <Icon name={icons.paw_print}/><span>"New week"</span>
+      </button>
+      <button
+        class="ghost"
+        aria-label={if sound.is_on { "Mute" } else { "Unmute" }}
+        on.click={sound.toggle()}
+      >
+        if sound.is_on { <Icon name={icons.volume_2}/> } else { <Icon name={icons.volume_x}/> }
+      </button>
+    </div>
+  </header>
 }
 
 view Rival() {

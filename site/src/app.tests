@@ -22,3 +22,11 @@ test "clicking at random breaks nothing" {
   set_time_limit(120s)
   open_yard().run_random_steps(80)
 }
+
+test "muting lasts through a reload" {
+  tab = open_yard()
+  tab.click("Mute")
+  tab.reload()
+  tab.click("Unmute")
+  expect tab.is_visible("Mute")
+}

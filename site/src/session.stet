@@ -5,6 +5,7 @@ import ./rules/game { Dig, Game, Move, Refusal }
 import ./rules/playthrough { Playthrough }
 import ./rules/yard { Spot }
 import ./saves
+import ./sound { Sound }
 
 pub live latest = saves.current.replay()
 
@@ -53,6 +54,7 @@ fn pick_at_midnight(spot: Spot) {
 
 fn lift(spot: Spot?) {
   animate(:dig)
+  sound.play(:dig)
   intend(Intent { lifted: spot })
 }
 
@@ -60,8 +62,11 @@ fn refuse(why: Refusal) { intend(Intent { ..@intent, refusal: why }) }
 
 pub fn play(move: Move) {
   if @latest.refusal(move) is some(why) { return refuse(why) }
+  points_before = @latest.stash.points()
   animate(motion_of(move))
   saves.add(move)
+  sound.play(if @latest.stash.points() > points_before { :bigger_set } else { sound_of(move) })
+  if move == :sleep { sound_raid_result() }
   if @latest.phase == :over { saves.note_score(@latest.neighbor, @latest.stash.points()) }
 
   // Bluffs often come in pairs, so the second shouldn't bury a card by surprise.
@@ -91,4 +96,22 @@ table motion_of(move: Move) -> Motion {
   :sleep => :raid
   :wake  => :sunrise
   else   => :dig
+}
+
+// The sound of the move that has just been made.
+fn sound_of(move: Move) -> Sound {
+  match move {
+    :sleep => :tiptoe
+    :wake => if @latest.phase == :over { :fanfare } else { :birdsong }
+    else => if @latest.diary.last() is some(:dug(_, _, true)) { :seen_dig } else { :dig }
+  }
+}
+
+action sound_raid_result() {
+  restart if running
+
+  await until not @is_raid_playing
+  if @latest.phase == :raided and @latest.nights.last() is some(night) {
+    sound.play(if night.loot.is_empty() { :fooled } else { :robbed })
+  }
 }
