@@ -4,6 +4,8 @@ import ./cards { Card }
 
 pub const depth = 7
 
+pub type PileSize = Int where 0 <= it <= depth
+
 // The oldest card comes first, and the top one last.
 pub type Hole { pub readonly cards: List<Card> }
   claim @cards.size <= depth

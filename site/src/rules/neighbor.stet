@@ -1,5 +1,6 @@
 // How the neighbor thinks. This file knows nothing of cards or of what the holes really hold, so
 // all that he has to go on is a list of clues.
+import ./hole { PileSize }
 import ./yard { Spot }
 
 // Biscuit forgets half of every hunch overnight. Pepper forgets nothing. Baron gives half as much
@@ -11,7 +12,7 @@ pub table Neighbor | label: Str {
 }
 
 // A dig's clue says where it was and nothing more, so it can't tell a pretend dig from a real one.
-pub type Clue = saw_dig(Spot) | raided(Spot, found: Int, left: Int)
+pub type Clue = saw_dig(Spot) | raided(Spot, found: PileSize, left: PileSize)
 
 // Hunches are counted in quarters of a card.
 pub const whole_card = 4

@@ -35,3 +35,12 @@ pub proof fn the_truth_never_sways_a_raid(a: Game, b: Game) {
   require allows(a, :sleep) and allows(b, :sleep)
   claim after(a, :sleep).nights.last()?.target == after(b, :sleep).nights.last()?.target
 }
+
+// What's kept for the week's end is the map that he really used, and the holes as they really were.
+pub proof fn a_night_is_recorded_truly(game: Game) {
+  require allows(game, :sleep)
+  claim after(game, :sleep).nights.last() is some(night)
+    and night.holes == game.stash.holes
+    and night.map == game.neighbor.mental_map(game.clues)
+    and night.target == night.map.target()
+}

@@ -1,0 +1,31 @@
+// What a player would rightly complain of, if it ever happened. Nothing here runs.
+import ./game { Game }
+import ./neighbor { Clue, Neighbor }
+import ./yard { Spot }
+
+pub proof fn you_are_never_stuck(game: Game, spot: Spot) {
+  claim if game.phase is :daylight(_) { game.refusal(:dig(spot, :pretend)) is none }
+  claim if game.phase is :midnight(_) { game.refusal(:sleep) is none }
+  claim if game.phase == :raided { game.refusal(:wake) is none }
+}
+
+pub proof fn a_fair_dig_is_never_refused(game: Game, spot: Spot, slot: Int) {
+  require game.phase is :daylight(_)
+
+  spec held = game.stash.mouth.size
+  spec buried = game.stash.hole(spot).cards.size
+  claim (game.refusal(:dig(spot, :bury(slot))) is none) == (0 <= slot < held and buried < 7)
+  claim (game.refusal(:dig(spot, :unearth)) is none) == (held < 2 and buried > 0)
+}
+
+// While he has any hunch, he won't raid a hole that he has neither seen dug nor raided before.
+pub proof fn a_secret_hole_is_safe_behind_a_decoy(
+  neighbor: Neighbor,
+  clues: [Clue],
+  secret: Spot,
+  decoy: Spot,
+) {
+  require not clues.any(clue => clue.spot() == secret)
+  require neighbor.mental_map(clues).at(decoy).quarters > 0
+  claim neighbor.mental_map(clues).target() != secret
+}
