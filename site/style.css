@@ -41,4 +41,5 @@ h3 { font: 700 0.7rem var(--font-sans); letter-spacing: 0.06em; text-transform: 
   .tools button { min-width: 0; padding-inline: 0.55rem; }
   .tools span { display: none; }
   .score { font-size: 0.75rem; }
+  aside .rival { order: 1; }
 }

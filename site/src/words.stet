@@ -83,7 +83,7 @@ pub fn describe_entry(entry: Entry) -> Text {
 
 pub table habit(neighbor: Neighbor) -> Str {
   :biscuit => "A scatterbrain. Overnight he forgets half of what he knew."
-  :pepper  => "A bookkeeper. He never forgets a dig, so they add up all week."
+  :pepper  => "A bookkeeper. The digs that he sees add up from day to day."
   :baron   => "A skeptic. Once a hole disappoints him, digs there count for less."
 }
 

@@ -20,8 +20,7 @@ pub fn compare(game: Game, chapter: Chapter) -> Comparison {
   Comparison { map: game.neighbor.mental_map(game.clues), holes: game.stash.holes, target: none }
 }
 
-// Sorting your finds with no thought for the neighbor earns about 30 points, and a perfect
-// week 168.
+// A perfect week, with three golden sets of seven, earns 168 points.
 pub table Rank | label: Str               | least: Int {
   generous     | "Generous Neighbor"      | 0
   good         | "Good Dog"               | 30

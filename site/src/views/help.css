@@ -1,6 +1,6 @@
 .help { width: min(38rem, 100vw - 1rem); }
 h2 { outline: none; }
-p { margin-block: 0.6rem; }
+p { margin-block: 0.6rem; color: inherit; }
 b { color: var(--primary-text); }
 .primer p { margin-top: 0; }
 

@@ -46,6 +46,7 @@ h2 small { font: 0.8rem var(--font-sans); white-space: nowrap; }
 
 @media (max-width: 52rem) {
   .turn { min-height: 14rem; gap: 0.4rem; }
+  .cards { gap: 0.5rem; }
   [role="status"] { min-height: 0; }
   .face { height: 4.25rem; width: 6.5rem; gap: 0; }
   .face :global(.thing) { width: 2.6rem; }
