@@ -1,6 +1,7 @@
 // The game that's being played, and what the player is about to do in it.
 import ./picture/motion { Motion }
 import ./playback { Cue }
+import ./rules/cards { Card }
 import ./rules/game { Dig, Game, Move, Refusal }
 import ./rules/playthrough { Playthrough }
 import ./rules/yard { Spot }
@@ -26,6 +27,16 @@ pub live tool = @intent.tool else usual_tool(@latest)
 pub live lifted = @intent.lifted
 pub live refusal = @intent.refusal
 pub live can_undo = @lifted is not none or saves.current.can_undo()
+
+pub live mouth = @game.stash.mouth + lifted_cards(@game, @lifted)
+
+fn lifted_cards(game: Game, lifted: Spot?) -> List<Card> {
+  if lifted is some(spot) and game.stash.hole(spot).cards.last() is some(card) {
+    [card]
+  } else {
+    []
+  }
+}
 
 fn intend(intent: Intent) { @last_intent = (saves.current, intent) }
 

@@ -39,7 +39,9 @@ test "there are two midnight moves, and putting a card back isn't one" {
   careless_monday(tab)
   pick(tab, [:clover])
   expect prompt(tab) == "Where should the ball go? Pick Clover again to put it back."
+  expect tab.texts(css(".face:not(.vacant)")) == ["ball"]
   pick(tab, [:clover])
+  expect tab.count(css(".face.vacant")) == 2
   expect tab.texts(css(".turn h2")) == ["Midnight 2 moves left"]
   pick(tab, [:clover, :poppy, :clover, :poppy, :clover])
   expect prompt(tab) == "You're too tired to move any more tonight."

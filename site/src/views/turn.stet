@@ -108,7 +108,7 @@ view Mouth() {
     <div class="mouth" role="group" aria-label="In your mouth">
       <h3>"In your mouth"</h3>
       for slot in 0..mouth_size {
-        held = session.game.stash.mouth.get(slot)
+        held = session.mouth.get(slot)
         if session.game.phase is :daylight(_) and held is some(card) {
           <Tool dig={:bury(slot)} class="face {card.kind.name}" class.golden={card.is_golden}>
             <Thing card={card}/>{card.label()}
