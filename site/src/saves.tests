@@ -56,3 +56,18 @@ test "the game goes on with a damaged save, a bad link and no room to save" {
   pick(tab, [:iris])
   expect tab.texts(css(".turn h2")) == ["Monday morning dig 2 of 4"]
 }
+
+test "a worse week doesn't replace a best score" {
+  day = List.filled(4, Move.dig(:iris, :pretend)) + [Move.sleep, Move.wake]
+  var idle = Playthrough { seed: 7, neighbor: :baron }
+  for _ in 0..7 { idle.moves.extend(day) }
+  _ = idle.moves.pop()
+  tab = open_blank_tab()
+  tab.store(:local, "week", json.encode(idle))
+  tab.store(:local, "best", `{"by_neighbor":[["baron",40]]}`)
+  tab.visit("/")
+  tab.click("See what he was thinking")
+  expect tab.texts(css(".medal")) == ["0"]
+  tab.click("Play again")
+  expect tab.texts(css(".badge")) == ["Your best: 40"]
+}

@@ -1,6 +1,6 @@
 import test_tabs { BrowserTab, css, wait }
-import ../driver { drawn_pile, open_yard, pick, pixel }
-import ../rules/yard { Spot }
+import ../driver { drawn_pile, open_yard, pick, pixel, sleep_through_raid }
+import ../rules/yard { Gap, Spot }
 
 with test_tabs
 
@@ -33,4 +33,25 @@ test "cards are drawn in their hole with the newest on top" {
   expect drawn_pile(tab, :daisy) == ["bone", "sock"]
   expect drawn_pile(tab, :iris) == ["ball"]
   expect drawn_pile(tab, :poppy) == []
+}
+
+test "the eyes follow each new day's patrol" {
+  tab = open_yard()
+  for _ in 0..2 {
+    pick(tab, [:iris, :iris, :iris, :iris])
+    sleep_through_raid(tab)
+    tab.click("Wake up")
+  }
+
+  expect tab.attribute(css(".daisy .forecast > :nth-child(2)"), "title") == "Morning: watched"
+  expect tab.attribute(css(".daisy .forecast > :nth-child(4)"), "title") == "Dusk: hidden"
+}
+
+test "his face is in the gap that he's looking through" {
+  tab = open_yard()
+  for gap in [Gap.left, Gap.far_right, Gap.far_left, Gap.right] {
+    expect Gap.all.filter(it => pixel(tab, "#yard", F64(it.x), 121.0).r > 200) == [gap]
+    pick(tab, [:iris])
+    wait(2s)
+  }
 }
