@@ -49,7 +49,12 @@ pub type Game {
   claim @nights.size == Int(@day) + if @phase is :raided | :over { 1 } else { 0 }
 
 pub fn Game.new(week: Week, neighbor: Neighbor) -> Game {
+  claim result.week == week and result.neighbor == neighbor
+  claim result.day == :monday and result.phase == :daylight(:dawn)
   claim result.clues.is_empty()
+  claim result.stash.mouth + result.stash.finds == week.finds[0]
+  claim result.stash.stolen.is_empty() and result.stash.tidied.is_empty()
+  claim every spot: Spot { result.stash.hole(spot).cards.is_empty() }
 
   var stash = Stash()
   stash.add_finds(week.finds[0])
@@ -110,6 +115,23 @@ pub fn Game.play(edit self, move: Move) -> Bool {
     if result { @stash.hole(spot).cards == (old self).pile_after(move, spot) }
   }
 
+  // A card that leaves a pile goes to your mouth or to the thief. You hold the first two cards that
+  // are yours to bury, and the rest wait on the lawn until the day's last dig.
+  spec unburied = (old self).unburied_after(move)
+  spec held = min(unburied.size, 2)
+  claim if result {
+    @stash.stolen == old @stash.stolen + (old self).loot_from(move)
+  }
+
+  claim if result { @stash.mouth == unburied[..held] }
+  claim if result and old @phase != :daylight(:dusk) {
+    @stash.finds == unburied[held..] and @stash.tidied == old @stash.tidied
+  }
+
+  claim if result and old @phase == :daylight(:dusk) {
+    @stash.finds.is_empty() and @stash.tidied == old @stash.tidied + unburied[held..]
+  }
+
   // No card is ever lost or copied, and new ones come only with the morning.
   claim every card: Card {
     @stash.copies(card)
@@ -151,11 +173,33 @@ spec fn Game.pile_after(self, move: Move, spot: Spot) -> [Card] {
     :dig(at, :bury(slot)) if at == spot => pile + [@stash.mouth[slot]]
     :dig(at, :unearth) if at == spot => pile[..pile.size - 1]
     :carry(from, _) if from == spot => pile[..pile.size - 1]
-    :carry(from, to) if to == spot =>
-      pile + [@stash.hole(from).cards[@stash.hole(from).cards.size - 1]]
+    :carry(from, to) if to == spot => pile + [@top_card(from)]
     :sleep if @suspect() == spot => pile[..max(pile.size - 2, 0)]
     else => pile
   }
+}
+
+spec fn Game.top_card(self, spot: Spot) -> Card {
+  pile = @stash.hole(spot).cards
+  pile[pile.size - 1]
+}
+
+// The cards in your mouth, and then the finds that are waiting.
+spec fn Game.unburied_after(self, move: Move) -> [Card] {
+  (mouth, finds) = (@stash.mouth, @stash.finds)
+  match move {
+    :dig(_, :bury(slot)) => mouth[..slot] + mouth[slot + 1..] + finds
+    :dig(spot, :unearth) => mouth + [@top_card(spot)]
+    :wake if @day != :sunday => mouth + finds + @week.finds[Int(@day) + 1]
+    else => mouth + finds
+  }
+}
+
+// Only a raid takes cards from you. It takes the top two, newest first.
+spec fn Game.loot_from(self, move: Move) -> [Card] {
+  if move != :sleep { return [] }
+  pile = @stash.hole(@suspect()).cards
+  pile[max(pile.size - 2, 0)..].reversed()
 }
 
 fn Game.dig(edit self, spot: Spot, dig: Dig) {
