@@ -45,8 +45,11 @@ pub type Game {
   pub readonly diary: List<Entry> = [],
   pub readonly nights: List<Night> = [],
 }
-  // There's exactly one raid a night.
+  // There's exactly one raid a night, for seven nights.
   claim @nights.size == Int(@day) + if @phase is :raided | :over { 1 } else { 0 }
+  claim if @phase == :over { @day == :sunday }
+  // The nights account for all that he has stolen.
+  claim @stash.stolen == @nights.flat_map(night => night.loot)
 
 pub fn Game.new(week: Week, neighbor: Neighbor) -> Game {
   claim result.week == week and result.neighbor == neighbor
@@ -68,6 +71,8 @@ pub fn Game.gap(self) -> Gap? {
 }
 
 pub fn Game.is_watched(self, spot: Spot) -> Bool {
+  claim result == @has_sight_of(spot)
+
   @gap() is some(gap) and @week.yard.is_in_sight(gap, spot)
 }
 
@@ -132,6 +137,16 @@ pub fn Game.play(edit self, move: Move) -> Bool {
     @stash.finds.is_empty() and @stash.tidied == old @stash.tidied + unburied[held..]
   }
 
+  // The diary gets one true entry for each dig or midnight move. A raid files it with the night,
+  // and a night that's been recorded never changes.
+  claim if result and move != :sleep {
+    @diary == old @diary + (old self).entries_for(move) and @nights == old @nights
+  }
+
+  claim if result and move == :sleep {
+    @diary.is_empty() and @nights[..@nights.size - 1] == old @nights
+  }
+
   // No card is ever lost or copied, and new ones come only with the morning.
   claim every card: Card {
     @stash.copies(card)
@@ -152,14 +167,33 @@ pub fn Game.play(edit self, move: Move) -> Bool {
 
 // All that the neighbor learns from a move. It doesn't depend on what kind of dig he saw.
 spec fn Game.clues_given_by(self, move: Move) -> [Clue] {
-  match (move, @phase) {
-    (:dig(spot, _), :daylight(hour))
-      if @week.yard.is_in_sight(@week.patrols[Int(@day)][Int(hour)], spot) => [Clue.saw_dig(spot)]
-    (:sleep, _) => {
+  match move {
+    :dig(spot, _) if @has_sight_of(spot) => [Clue.saw_dig(spot)]
+    :sleep => {
       found = @stash.hole(@suspect()).cards.size
       [Clue.raided(@suspect(), found, max(found - 2, 0))]
     }
     else => []
+  }
+}
+
+spec fn Game.has_sight_of(self, spot: Spot) -> Bool {
+  @phase is :daylight(hour) and @week.yard.is_in_sight(@week.patrols[Int(@day)][Int(hour)], spot)
+}
+
+spec fn Game.entries_for(self, move: Move) -> [Entry] {
+  match move {
+    :dig(spot, dig) => {
+      deed: Deed = match dig {
+        :bury(slot) => :buried(@stash.mouth[slot])
+        :pretend => :pretended
+        :unearth => :unearthed(@top_card(spot))
+      }
+
+      [Entry.dug(spot, deed, @has_sight_of(spot))]
+    }
+    :carry(from, to) => [Entry.carried(@top_card(from), from, to)]
+    :sleep | :wake => []
   }
 }
 

@@ -43,4 +43,20 @@ pub proof fn a_night_is_recorded_truly(game: Game) {
     and night.holes == game.stash.holes
     and night.map == game.neighbor.mental_map(game.clues)
     and night.target == night.map.target()
+
+  claim after(game, :sleep).nights.last() is some(night)
+    and night.day == game.day
+    and night.diary == game.diary
+
+  // Putting the recorded loot back would leave the hole just as it was.
+  claim after(game, :sleep).nights.last() is some(night)
+    and after(game, :sleep).stash.hole(night.target).cards + night.loot.reversed()
+      == game.stash.hole(night.target).cards
+}
+
+pub proof fn the_diary_says_seen_just_when_he_got_a_clue(game: Game, spot: Spot, dig: Dig) {
+  require allows(game, :dig(spot, dig))
+
+  spec later = after(game, :dig(spot, dig))
+  claim later.diary.last() is some(:dug(_, _, was_seen)) and was_seen == (later.clues != game.clues)
 }
