@@ -1,5 +1,5 @@
 // What a player would rightly complain of, if it ever happened. Nothing here runs.
-import ./game { Game }
+import ./game { Game, Move, carries_in }
 import ./neighbor { Clue, Neighbor }
 import ./yard { Spot }
 
@@ -16,6 +16,26 @@ pub proof fn a_fair_dig_is_never_refused(game: Game, spot: Spot, slot: Int) {
   spec buried = game.stash.hole(spot).cards.size
   claim (game.refusal(:dig(spot, :bury(slot))) is none) == (0 <= slot < held and buried < 7)
   claim (game.refusal(:dig(spot, :unearth)) is none) == (held < 2 and buried > 0)
+}
+
+pub proof fn a_fair_midnight_move_is_never_refused(game: Game, from: Spot, to: Spot) {
+  require game.phase is :midnight(_)
+
+  spec is_fair = carries_in(game.diary) < 2
+    and game.stash.mouth.size < 2
+    and from != to
+    and game.stash.hole(from).cards.size > 0
+    and game.stash.hole(to).cards.size < 7
+  claim (game.refusal(:carry(from, to)) is none) == is_fair
+}
+
+pub proof fn no_move_is_made_out_of_turn(game: Game, move: Move) {
+  require game.refusal(move) is none
+  claim match move {
+    :dig(_, _) => game.phase is :daylight(_)
+    :carry(_, _) | :sleep => game.phase is :midnight(_)
+    :wake => game.phase == :raided
+  }
 }
 
 // While he has any hunch, he won't raid a hole that he has neither seen dug nor raided before.

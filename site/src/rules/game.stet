@@ -48,8 +48,19 @@ pub type Game {
   // There's exactly one raid a night, for seven nights.
   claim @nights.size == Int(@day) + if @phase is :raided | :over { 1 } else { 0 }
   claim if @phase == :over { @day == :sunday }
+  // Every day has four digs before its raid, and at most two midnight moves.
+  claim every night in @nights { digs_in(night.diary) == 4 and carries_in(night.diary) <= 2 }
+  claim match @phase {
+    :daylight(hour) => digs_in(@diary) == Int(hour) and carries_in(@diary) == 0
+    :midnight(left) => digs_in(@diary) == 4 and left >= 0 and carries_in(@diary) + left == 2
+    :raided | :over => @diary.is_empty()
+  }
   // The nights account for all that he has stolen.
   claim @stash.stolen == @nights.flat_map(night => night.loot)
+
+spec fn digs_in(diary: [Entry]) -> Int { diary.count(entry => entry is :dug(_, _, _)) }
+
+pub spec fn carries_in(diary: [Entry]) -> Int { diary.count(entry => entry is :carried(_, _, _)) }
 
 pub fn Game.new(week: Week, neighbor: Neighbor) -> Game {
   claim result.week == week and result.neighbor == neighbor
@@ -115,6 +126,8 @@ pub fn Game.play(edit self, move: Move) -> Bool {
   claim result == (old @refusal(move) is none)
   claim if not result { identical(self, old self) }
   claim identical(@week, old @week) and @neighbor == old @neighbor
+  claim if result { @phase == (old self).phase_after(move) }
+  claim Int(@day) == Int(old @day) + if result and @phase == :daylight(:dawn) { 1 } else { 0 }
   claim if result { @clues == old @clues + (old self).clues_given_by(move) }
   claim every spot: Spot {
     if result { @stash.hole(spot).cards == (old self).pile_after(move, spot) }
@@ -163,6 +176,20 @@ pub fn Game.play(edit self, move: Move) -> Bool {
   }
 
   true
+}
+
+spec fn Game.phase_after(self, move: Move) -> Phase {
+  match @phase {
+    :daylight(:dawn) => :daylight(:morning)
+    :daylight(:morning) => :daylight(:afternoon)
+    :daylight(:afternoon) => :daylight(:dusk)
+    :daylight(:dusk) => :midnight(2)
+    :midnight(_) if move == :sleep => :raided
+    :midnight(2) => :midnight(1)
+    :midnight(_) => :midnight(0)
+    :raided if @day != :sunday => :daylight(:dawn)
+    :raided | :over => :over
+  }
 }
 
 // All that the neighbor learns from a move. It doesn't depend on what kind of dig he saw.
