@@ -24,7 +24,12 @@ pub fn Stash.hole(self, spot: Spot) -> read Hole { @holes[Int(spot)] }
 
 pub fn Stash.has_room(self) -> Bool { @mouth.size < mouth_size }
 
-pub fn Stash.points(self) -> Int { @holes.sum(hole => points_in(hole.cards)) }
+pub fn Stash.points(self) -> Int {
+  // Every hole counts once, and nothing else does.
+  claim result == Spot.all.sum(spot => points_in(@hole(spot).cards))
+
+  @holes.sum(hole => points_in(hole.cards))
+}
 
 // How many cards like this one there are, anywhere.
 pub spec fn Stash.copies(self, card: Card) -> Int {
