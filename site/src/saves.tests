@@ -1,4 +1,4 @@
-import test_tabs { css, open_blank_tab, open_tab }
+import test_tabs { BrowserTab, css, open_blank_tab, open_tab, wait }
 import ./driver { careless_monday, open_yard, pick, pile, prompt, sleep_through_raid }
 
 with test_tabs
@@ -16,6 +16,47 @@ test "undo takes back a lift, a move and a dig, but never a raid" {
   sleep_through_raid(tab)
   tab.click("Wake up")
   expect tab.is_disabled("Undo")
+}
+
+// The first line is left out. It's the address, which drops its link at the first move.
+fn shown(tab: BrowserTab) -> Text { tab.screen().lines()[1..].join("\n") }
+
+test "each undo takes back just one move, and that lasts through a reload" {
+  tab = open_yard()
+  var screens = List<Text>()
+
+  // These are two burials, a digging up, a burial and two midnight moves.
+  for keys in ["3", "w 3", "d 3", "5", "3 1", "5 1"] {
+    screens.push(shown(tab))
+    for key in keys.split(' ') { tab.press(key) }
+    expect not screens.has(shown(tab))
+  }
+
+  while screens.pop() is some(earlier) {
+    tab.click("Undo")
+    expect shown(tab) == earlier
+    tab.reload()
+    expect shown(tab) == earlier
+  }
+}
+
+test "one tab can't undo its way out of a raid that another is showing" {
+  first = open_yard()
+  careless_monday(first)
+  second = open_tab("/")
+  pick(second, [:clover])
+  expect second.is_enabled("Undo")
+  first.click("Go to sleep")
+  second.press("u")
+  expect second.is_visible("Robbed!") and pile(second, :clover) == "bone"
+  second.click("Wake up")
+  pick(second, [:poppy])
+  wait(5s)
+  first.click("Undo")
+  for tab in [first, second] {
+    expect pile(tab, :clover) == "bone" and pile(tab, :poppy) == "empty"
+    expect tab.is_disabled("Undo")
+  }
 }
 
 test "a reload in the middle of a raid doesn't save your cards" {

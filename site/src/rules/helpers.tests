@@ -1,7 +1,7 @@
 import ./cards { Card }
-import ./game { Game, Move }
+import ./game { Dig, Game, Move }
 import ./week { Week }
-import ./yard { Gap, Prop, Yard }
+import ./yard { Gap, Prop, Spot, Yard }
 
 pub const sock = Card { kind: :sock }
 pub const bone = Card { kind: :bone }
@@ -21,4 +21,15 @@ pub fn plain_week() -> Week {
 
 pub fn play_all(edit game: Game, moves: [Move]) {
   for move in moves { expect game.play(move) }
+}
+
+pub fn allowed_moves(game: Game) -> List<Move> {
+  digs: List<Dig> = [:bury(0), :bury(1), :pretend, :unearth]
+  var moves: List<Move> = [:sleep, :wake]
+  for spot in Spot.all {
+    for dig in digs { moves.push(:dig(spot, dig)) }
+    for to in Spot.all { moves.push(:carry(spot, to)) }
+  }
+
+  moves.filter(move => game.refusal(move) is none)
 }

@@ -18,8 +18,25 @@ pub fn Playthrough.can_undo(self) -> Bool { @moves.last() is some(:dig(_, _) | :
 
 pub fn Playthrough.undo(edit self) {
   claim @moves.count(move => move == :sleep) == old @moves.count(move => move == :sleep)
+  claim @seed == old @seed and @neighbor == old @neighbor
+  claim match (old @moves).last() {
+    some(:sleep | :wake) | none => @moves == old @moves
+    some(last) => @moves + [last] == old @moves
+  }
 
   if @can_undo() { _ = @moves.pop() }
+}
+
+// So the cards, the clock, the diary and his clues are all as they were before that move.
+pub proof fn undo_restores_the_game(before: Playthrough, move: Move) {
+  require move is :dig(_, _) | :carry(_, _)
+  claim move_then_undo(before, move).replay() == before.replay()
+}
+
+fn move_then_undo(take playthrough: Playthrough, move: Move) -> Playthrough {
+  playthrough.moves.push(move)
+  playthrough.undo()
+  playthrough
 }
 
 test "any saved moves can be replayed" (saved: Playthrough) {
