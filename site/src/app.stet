@@ -1,6 +1,7 @@
 import icons { Icon }
 import widgets/toasts
 import ./keys
+import ./saves
 import ./session
 import ./sound
 import ./views/calendar { Calendar }
@@ -12,6 +13,10 @@ import ./views/sketch { Portrait }
 import ./views/stage { Stage }
 import ./views/turn { Turn }
 import ./words
+
+// No handler saves a move or an undo without first looking for another tab's moves.
+claim before saves.add(_) { saves.catch_up returned false }
+claim before saves.undo() { saves.catch_up returned false }
 
 var is_choosing_week = false
 var is_reading_help = false

@@ -33,6 +33,14 @@ fn follow_other_tab() {
   if @stored.found is some(saved) { @current = saved }
 }
 
+// A tab that was frozen may have missed another's moves, and saving over those could erase a raid.
+// So call this before a move or an undo. It returns true if the game had moved on.
+pub fn catch_up() -> Bool {
+  known = copy @current
+  @stored.read_again()
+  @current != known
+}
+
 pub fn fresh(neighbor: Neighbor) -> Playthrough {
   Playthrough { seed: Random.below(1_000_000), neighbor }
 }

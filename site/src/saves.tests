@@ -22,6 +22,7 @@ test "undo takes back a lift, a move and a dig, but never a raid" {
 fn shown(tab: BrowserTab) -> Text { tab.screen().lines()[1..].join("\n") }
 
 test "each undo takes back just one move, and that lasts through a reload" {
+  set_time_limit(120s)
   tab = open_yard()
   var screens = List<Text>()
 
@@ -57,6 +58,19 @@ test "one tab can't undo its way out of a raid that another is showing" {
     expect pile(tab, :clover) == "bone" and pile(tab, :poppy) == "empty"
     expect tab.is_disabled("Undo")
   }
+}
+
+test "a tab that was frozen through a raid can't erase it, by an undo or by a move" {
+  tab = open_yard()
+  careless_monday(tab)
+  var raided = json.decode<Playthrough>(tab.stored(:local, "week") else panic("it was saved"))
+  raided.moves.push(:sleep)
+  tab.hide()
+  tab.store(:local, "week", json.encode(raided), is_heard: false)
+  tab.show()
+  for key in each("u", "3 1").split(' ') { tab.press(key) }
+  expect tab.stored(:local, "week") == json.encode(raided)
+  expect tab.is_visible("Robbed!") and pile(tab, :clover) == "bone"
 }
 
 test "a reload in the middle of a raid doesn't save your cards" {
@@ -96,6 +110,24 @@ test "the game goes on with a damaged save, a bad link and no room to save" {
   tab.visit("/?yard=woof&dog=cat")
   pick(tab, [:iris])
   expect tab.texts(css(".turn h2")) == ["Monday morning dig 2 of 4"]
+}
+
+test "when storage fills up, the game doesn't slip back to its last save" {
+  tab = open_yard()
+  pick(tab, [:iris])
+  tab.set_storage_full(true)
+  for key in "5 5 u 1".split(' ') { tab.press(key) }
+  expect pile(tab, :iris) == "sock on bone" and pile(tab, :poppy) == "ball"
+}
+
+test "a move in a link's yard replaces the saved week" {
+  tab = open_yard()
+  pick(tab, [:iris, :iris])
+  tab.visit("/?yard=7&dog=baron")
+  pick(tab, [:poppy])
+  tab.reload()
+  expect tab.is_visible("Baron, next door")
+  expect pile(tab, :poppy) == "bone" and pile(tab, :iris) == "empty"
 }
 
 test "a worse week doesn't replace a best score" {

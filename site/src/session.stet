@@ -72,6 +72,7 @@ fn lift(spot: Spot?) {
 fn refuse(why: Refusal) { intend(Intent { ..@intent, refusal: why }) }
 
 pub fn play(move: Move) {
+  if saves.catch_up() { return }
   if @latest.refusal(move) is some(why) { return refuse(why) }
   points_before = @latest.stash.points()
   animate(motion_of(move))
@@ -85,6 +86,7 @@ pub fn play(move: Move) {
 }
 
 pub fn undo() {
+  if saves.catch_up() { return }
   if @lifted is not none { return lift(none) }
   if not @can_undo { return }
   playback.cancel()
