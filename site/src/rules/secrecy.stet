@@ -3,7 +3,7 @@
 import ./game { Dig, Game, Move }
 import ./yard { Spot }
 
-spec fn look_alike(a: Game, b: Game) -> Bool {
+pub spec fn look_alike(a: Game, b: Game) -> Bool {
   a.week.yard == b.week.yard
     and a.week.patrols == b.week.patrols
     and a.neighbor == b.neighbor
@@ -12,9 +12,9 @@ spec fn look_alike(a: Game, b: Game) -> Bool {
     and a.clues == b.clues
 }
 
-spec fn allows(game: Game, move: Move) -> Bool { game.refusal(move) is none }
+pub spec fn allows(game: Game, move: Move) -> Bool { game.refusal(move) is none }
 
-fn after(take game: Game, move: Move) -> Game {
+pub fn after(take game: Game, move: Move) -> Game {
   _ = game.play(move)
   game
 }

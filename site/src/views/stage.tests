@@ -1,4 +1,4 @@
-import test_tabs { BrowserTab, css, wait }
+import test_tabs { BrowserTab, TestColor, css, wait }
 import ../driver { drawn_pile, open_yard, pick, pixel, sleep_through_raid }
 import ../rules/yard { Gap, Spot }
 
@@ -54,4 +54,32 @@ test "his face is in the gap that he's looking through" {
     pick(tab, [:iris])
     wait(2s)
   }
+}
+
+// The colors of his "!", his brow and an eye in the far left gap, on each frame of a dig.
+fn film_him(tab: BrowserTab, tool: Str, spot: Spot) -> List<List<TestColor>> {
+  tab.click(tool)
+  pick(tab, [spot])
+  var film = List<List<TestColor>>()
+  for _ in 0..6 {
+    wait(250ms)
+    points = [(21.0, 88.0), (20.0, 121.0), (21.6, 141.0)]
+    film.push(points.map(((x, y)) => pixel(tab, "#yard", x, y)))
+  }
+
+  tab.click("Undo")
+  film
+}
+
+test "he's drawn the same through a pretence, a burial and a digging up" {
+  set_time_limit(120s)
+  (spot, is_watched) = each((Spot.clover, true), (Spot.iris, false))
+  tab = open_yard()
+  pick(tab, [spot, spot])
+  wait(2s)
+  bluff = film_him(tab, "Pretend", spot)
+  is_startled = bluff.any(colors => (colors[0].r, colors[0].g, colors[0].b) == (0xff, 0xd8, 0x4d))
+  expect is_startled == is_watched
+  expect film_him(tab, "ball", spot) == bluff
+  expect film_him(tab, "Dig up", spot) == bluff
 }
