@@ -1,4 +1,4 @@
-// The picture gives no bluff away at the fence. Nothing here runs.
+// The picture of him at the fence is honest, and gives no bluff away. Nothing here runs.
 import ../rules/game { Dig, Game }
 import ../rules/secrecy { after, allows }
 import ../rules/yard { Spot }
@@ -48,4 +48,16 @@ pub proof fn he_reacts_to_just_the_digs_that_he_sees(
 
   spec halfway = during_dig(layout, game, spot, dig, 0.5)
   claim halfway.is_noticed == game.is_watched(spot)
+}
+
+// The shade is cast from the frame's gap, so that has to be the one that the next dig is seen from.
+pub proof fn the_gap_on_show_is_the_one_that_counts(
+  layout: Layout,
+  game: Game,
+  spot: Spot,
+  dig: Dig,
+) {
+  require allows(game, :dig(spot, dig))
+  claim at_rest(layout, game, none).gap is some(gap)
+    and game.week.yard.is_in_sight(gap, spot) == (after(game, :dig(spot, dig)).clues != game.clues)
 }

@@ -12,3 +12,7 @@ test "the neighbor visits every gap every day" (seed: Int) {
 }
 
 expect deal(1) != deal(2)
+
+test "a week's yard is one of the layouts" (seed: Int) {
+  expect layouts.any(layout => deal(seed).yard.props.map(prop => prop.x) == layout)
+}
