@@ -66,6 +66,16 @@ fn Neighbor.learn_from_raid(self, edit map: MentalMap, spot: Spot, found: Int, l
 // that they're all empty, he tries the one that he has ignored for longest.
 pub fn MentalMap.target(self) -> Spot {
   claim every spot: Spot { @at(spot).quarters <= @at(result).quarters }
+  claim every spot: Spot {
+    (chosen, other) = (@at(result), @at(spot))
+    if chosen.quarters == other.quarters {
+      if chosen.quarters > 0 {
+        chosen.freshness >= other.freshness
+      } else {
+        chosen.freshness <= other.freshness
+      }
+    }
+  }
 
   var best = Spot.poppy
   for spot in Spot.all {

@@ -34,3 +34,29 @@ test "only Baron doubts a hole that has fooled him, and never entirely" {
   expect quarters(:baron, bluff + dig)[0] == 2
   expect quarters(:baron, bluff + bluff + bluff + dig)[0] == 1
 }
+
+// This follows README.md's words, for one hole at a time.
+fn plain_quarters(neighbor: Neighbor, clues: [Clue], spot: Spot) -> Int {
+  var expected = 0, letdowns = 0
+  for clue in clues {
+    match clue {
+      :saw_dig(at) if at != spot => {}
+      :saw_dig(_) => expected += if neighbor == :baron { [4, 2, 1][min(letdowns, 2)] } else { 4 }
+      :raided(at, found, left) if at == spot => {
+        if found * 4 < expected { letdowns += 1 }
+        expected = left * 4
+      }
+      :raided(_, _, _) => if neighbor == :biscuit { expected /= 2 }
+    }
+  }
+
+  expected
+}
+
+test "each dog's map agrees with a plain model" (neighbor: Neighbor, clues: List<Clue>) {
+  for spot in Spot.all {
+    hunch = neighbor.mental_map(clues).at(spot)
+    expect hunch.quarters == plain_quarters(neighbor, clues, spot)
+    expect hunch.freshness == (clues.find_last_where(clue => clue.spot() == spot) else -1) + 1
+  }
+}
