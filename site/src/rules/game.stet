@@ -123,6 +123,7 @@ pub fn Game.lift_refusal(self, spot: Spot) -> Refusal? {
 
 // This is the only way to change a game, so its claims are the rules of the whole page.
 pub fn Game.play(edit self, move: Move) -> Bool {
+  claim never panics
   claim result == (old @refusal(move) is none)
   claim if not result { identical(self, old self) }
   claim identical(@week, old @week) and @neighbor == old @neighbor

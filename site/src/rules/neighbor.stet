@@ -39,6 +39,11 @@ pub fn Neighbor.mental_map(self, clues: [Clue]) -> MentalMap {
 
   var map = MentalMap {}
   for i, clue in clues {
+    // A hunch grows too slowly to overflow.
+    invariant every hunch in map.hunches {
+      1 <= hunch.trust <= 4 and 0 <= hunch.quarters <= 28 + 4 * i
+    }
+
     at = Int(clue.spot())
     match clue {
       :saw_dig(_) => map.hunches[at].quarters += map.hunches[at].trust
@@ -51,7 +56,13 @@ pub fn Neighbor.mental_map(self, clues: [Clue]) -> MentalMap {
   map
 }
 
-fn Neighbor.learn_from_raid(self, edit map: MentalMap, spot: Spot, found: Int, left: Int) {
+fn Neighbor.learn_from_raid(
+  self,
+  edit map: MentalMap,
+  spot: Spot,
+  found: PileSize,
+  left: PileSize,
+) {
   if self == :biscuit {
     for edit fading in map.hunches { fading.quarters /= 2 }
   }
