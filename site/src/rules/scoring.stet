@@ -53,14 +53,15 @@ pub fn sets_in(pile: [Card]) -> List<Run> {
 
   var sets = List<Run>(), start = 0
   for i, card in pile {
-    invariant 0 <= start <= i
+    // The sets below this card have all been found.
+    invariant are_true(sets, pile) and are_complete(sets, pile, i)
+
+    // `start` is the bottom of the run that this card is in.
     invariant if i < pile.size {
       every j in start..i { pile[j].kind == pile[i].kind }
     }
 
     invariant if 0 < start and i < pile.size { pile[start - 1].kind != pile[i].kind }
-    invariant are_true(sets, pile)
-    invariant are_complete(sets, pile, i)
 
     if pile.get(i + 1)?.kind == card.kind { continue }
     run = pile[start..i + 1]
