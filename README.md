@@ -12,6 +12,12 @@ one has only been tried in Chromium.
     stet prove
     stet release        # writes the site to site/dist
 
+## An open question
+
+The spec says that he chooses his raid only from digs that he saw and his earlier raids. That's read
+here as a limit on what he knows. So with no hunch at all he still raids, perhaps at a hole that he
+never saw dug. Should he keep to the holes that he has a clue about?
+
 ## How to play
 
 - **By day** you get three finds and four digs. Choose a card, Pretend or Dig up, and then a hole.
@@ -30,31 +36,47 @@ at all, a dog tries the hole that he has ignored for longest.
 
 Undo goes back as far as dawn, and "How to play" lists the keys. The browser keeps one week, which
 its tabs share. A link such as `/?yard=7&dog=baron` deals the same week to everyone, and replaces the
-saved week once you make a move in it.
+saved week once you make a move in it. If a tab has missed another's moves, your next move or undo
+there only brings it up to date.
+
+A move takes effect at once, and the picture follows. For about a second after a dig, the shade is
+still the one that counted for that dig, while the eyes already show the next.
 
 ## The rules that it keeps
 
-These are proved for every game and move. The proofs cover calls that return, and don't rule out a
-panic.
+These are proved for every game and move. Making a move is proved never to panic. The proofs about
+other code, such as the score, undo and the picture, cover the calls that return.
 
 | Rule | In site/src/rules |
 |-|-|
 | Cards leave a hole in exactly the reverse of the order they entered, whether by a dig, a midnight move or a raid. | hole, stash, game |
+| A dug-up card goes to your mouth, a moved one to the other hole, and a raid's cards to the thief. You pick up finds in order, and lose only those still waiting after the day's last dig. | game |
+| No card vanishes or is copied. Each is waiting, in your mouth, buried, stolen or tidied away. | game |
 | He learns only where the digs in his line of sight were, and how many cards his own raids found and left. | game, yard |
 | He chooses his raid from those clues alone. With the same clues, the same dog raids the same hole, whatever the holes hold. | game, secrecy |
 | A pretend dig gives him just the same clue as a real one. A hidden dig or a midnight move gives none. | secrecy |
-| He raids a hole that he thinks is fullest. While he has any hunch, that's never one that he has no clue about. | neighbor, fairness |
-| There's one raid a night, which takes at most two cards. Your mouth never holds more than two, or a hole more than seven. | game, stash, hole |
-| No card vanishes or is copied. Each is waiting, in your mouth, buried, stolen or tidied away. | game |
-| A dig by day is refused only for want of a card or of room, and a refused move changes nothing. There's always a move until the week is over. | fairness, game |
-| Each night is recorded with the map that he really used and the holes as they really were. | secrecy |
-| Undo never takes back going to sleep, and so never a raid. | playthrough |
+| He raids a hole that's fullest on his map. A tie goes to the one that the map marks as freshest, or with no hunch at all, as stalest. While he has any hunch, he never raids a hole that he has no clue about. | neighbor, fairness |
+| A week has seven days. Each has exactly four digs, then at most two midnight moves, and then one raid, which takes the top two cards, or as many as there are. | game, fairness |
+| Your mouth never holds more than two cards, or a hole more than seven. | stash, hole |
+| A dig by day is refused only for want of a card or of room. So is each of a night's two moves from one hole to another. A refused move changes nothing, and there's always a move until the week is over. | fairness, game |
+| The score counts every set in every hole once, at the points given above, and counts nothing else. | scoring, stash |
+| The diary has a true entry for each dig and midnight move, and says "seen" just when he got a clue. | game, secrecy |
+| Each night is recorded with its diary, the map that he really used, the holes as they really were and the cards that he really took. The record never changes, and the week's end takes that night's two maps from it. | secrecy, game, review |
+| Undo takes back exactly the last dig or midnight move, and the game is then as it was before that move. It never takes back going to sleep or waking, and so never a raid. | playthrough |
 
-These are only tested: the scoring, the deal, how each neighbor weighs his clues and breaks ties, the
-number of digs and midnight moves, saving, and all that the page shows. The page tests read back its
-words and figures. They also read the canvases' pixels for the cards, the shade, his place at the
-fence and both maps at the end. The rest of the artwork has only been looked at, and the sounds
-haven't been listened to.
+These are proved of the page, as far as the middle column says.
+
+| Rule | Proved | Only tested |
+|-|-|-|
+| He reacts alike to a pretence, a burial and a digging up. | On every frame of a dig, his gap, his height in it, his "!" and the place that he looks at are the same for all three. The "!" comes for just the digs that he sees (picture/reaction.stet). | Playing and painting those frames. Three of his pixels are compared through each kind of dig, in the light and in the shade. |
+| The shade shows what he can't see. | Between moves, the frame's gap sees just the holes where a dig would give him a clue (picture/reaction.stet). | Painting the shade from that gap. The lawn at each hole and the eyes below it are compared with a table made by hand, in all six layouts, from all four gaps and at two widths. |
+| One tab doesn't erase another's raid. | Every handler calls `saves.catch_up`, and hears that nothing was missed, before it saves a move or an undo (app.stet). This rests on Stet's experimental model of pages. | That `catch_up` notices a missed save. Two tabs that save within milliseconds can still lose a move, since browsers don't lock this storage. |
+
+These are only tested too: the deal, how each neighbor turns his clues into his map (against a plain
+model), saving and replaying a week, the ranks, which move a click or a key makes, and all else that
+the page shows. The page tests read back its words and figures. They also read the canvases' pixels
+for the cards, his place at the fence and both maps at the end. The rest of the artwork has only been
+looked at, and the sounds haven't been listened to. No rule is left to a check at run time.
 
 ## The code
 
