@@ -4,6 +4,8 @@ import ../rules/yard { Gap, Spot }
 
 with test_tabs
 
+fn is_shaded(tab: BrowserTab, spot: Spot) -> Bool { pixel(tab, "#yard", F64(spot.x), 372.0).r < 90 }
+
 fn shaded_holes(tab: BrowserTab) -> List<Spot> {
   Spot.all.filter(spot => pixel(tab, "#yard", F64(spot.x), 372.0).r < 130)
 }
@@ -16,6 +18,16 @@ test "the lawn is shaded at just the holes that he can't see" {
   expect shaded_holes(tab) == [:daisy, :tulip]
   expect tab.name_of(css(".hole.poppy")) == "Poppy, watched: bone"
   expect tab.name_of(css(".hole.daisy")) == "Daisy, hidden: empty"
+}
+
+test "a quick second dig isn't lured into the first one's shade" {
+  tab = open_yard()
+  pick(tab, [:tulip])
+  wait(500ms)
+  expect tab.name_of(css(".hole.poppy")) == "Poppy, watched: empty"
+  expect not is_shaded(tab, :poppy)
+  wait(1s)
+  expect is_shaded(tab, :daisy)
 }
 
 test "the eyes under a hole foretell the day" {
