@@ -8,13 +8,15 @@ import ./layout { Layout, ground, prop_row }
 // A card on its way up or down a shaft.
 pub data LooseCard { card: Card, spot: Spot, y: F64 }
 
-// `peek` is how far the neighbor has come up in his gap, from 0 to 1.
+// `peek` is how far the neighbor has come up in his gap, from 0 to 1. `gaze` is the gap that the
+// light and shade on the lawn are cast from.
 pub data Frame {
   hour: F64,
   piles: List<List<Card>>,
   loose: List<LooseCard> = [],
   dog: Pose,
   gap: Gap?,
+  gaze: Gap?,
   peek: F64 = 1.0,
   is_noticed: Bool = false,
   thief: Pose? = none,
@@ -31,6 +33,7 @@ pub fn at_rest(layout: Layout, game: Game, lifted: Spot?) -> Frame {
       none => at_kennel(layout, game)
     },
     gap: game.gap(),
+    gaze: game.gap(),
   }
 
   frame.dog.carrying = game.stash.mouth

@@ -48,7 +48,11 @@ fn dig(from: Frame, to: Frame, progress: F64, is_seen: Bool) -> Frame {
   }
 
   swap = part(progress, 0.7, 1.0)
-  if swap < 0.5 { frame.gap = from.gap }
+  if swap < 0.5 {
+    frame.gap = from.gap
+    frame.gaze = from.gaze
+  }
+
   frame.peek = (swap * 2.0 - 1.0).abs()
   frame
 }

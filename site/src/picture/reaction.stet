@@ -1,7 +1,7 @@
 // The picture of him at the fence is honest, and gives no bluff away. Nothing here runs.
 import ../rules/game { Dig, Game }
 import ../rules/secrecy { after, allows }
-import ../rules/yard { Spot }
+import ../rules/yard { Gap, Spot }
 import ./frame { Frame, at_rest }
 import ./layout { Layout }
 import ./motion { Motion }
@@ -29,6 +29,7 @@ pub proof fn he_reacts_alike_to_every_dig(
   spec real = during_dig(layout, game, spot, dig, progress)
   spec bluff = during_dig(layout, game, spot, :pretend, progress)
   claim real.gap == bluff.gap
+  claim real.gaze == bluff.gaze
   claim real.is_noticed == bluff.is_noticed
   claim identical(real.peek, bluff.peek)
 
@@ -50,7 +51,7 @@ pub proof fn he_reacts_to_just_the_digs_that_he_sees(
   claim halfway.is_noticed == game.is_watched(spot)
 }
 
-// The shade is cast from the frame's gap, so that has to be the one that the next dig is seen from.
+// Between moves, the shade is cast from the gap that the next dig is seen from.
 pub proof fn the_gap_on_show_is_the_one_that_counts(
   layout: Layout,
   game: Game,
@@ -58,6 +59,29 @@ pub proof fn the_gap_on_show_is_the_one_that_counts(
   dig: Dig,
 ) {
   require allows(game, :dig(spot, dig))
-  claim at_rest(layout, game, none).gap is some(gap)
-    and game.week.yard.is_in_sight(gap, spot) == (after(game, :dig(spot, dig)).clues != game.clues)
+  claim at_rest(layout, game, none).gap is some(gap) and foretells(game, gap, spot, dig)
+  claim at_rest(layout, game, none).gaze == at_rest(layout, game, none).gap
+}
+
+// You can dig during any motion, so any shade that one shows has to be right for that dig.
+pub proof fn the_shade_is_never_out_of_date(
+  layout: Layout,
+  game: Game,
+  spot: Spot,
+  dig: Dig,
+  motion: Motion,
+  from: Frame,
+  lifted: Spot?,
+  progress: F64,
+) {
+  require allows(game, :dig(spot, dig))
+
+  spec frame = motion.frame(layout, game, from, at_rest(layout, game, lifted), progress)
+  claim if frame.gaze is some(gap) { foretells(game, gap, spot, dig) }
+  claim frame.gaze is none or frame.gaze == frame.gap
+}
+
+// The hole can be seen from this gap just if the dig would give him a clue.
+spec fn foretells(game: Game, gap: Gap, spot: Spot, dig: Dig) -> Bool {
+  game.week.yard.is_in_sight(gap, spot) == (after(game, :dig(spot, dig)).clues != game.clues)
 }

@@ -16,7 +16,7 @@ pub fn draw(brush: Brush, layout: Layout, game: Game, frame: Frame, seconds: F64
   garden.draw_fence(brush, layout)
   if frame.gap is some(gap) { draw_watcher(brush, layout, game.neighbor, gap, frame) }
   garden.draw_lawn(brush, layout)
-  if frame.gap is some(gap) {
+  if frame.gaze is some(gap) {
     brush.faded(frame.peek, () => garden.draw_gaze(brush, layout, game.week.yard, gap))
   }
 
