@@ -21,6 +21,8 @@ pub fn Motion.frame(
   to: Frame,
   progress: F64,
 ) -> Frame {
+  claim result.gaze is none or (result.gaze == to.gaze and result.gap == to.gap)
+
   if progress >= 1.0 { return to }
   match self {
     :dig =>
@@ -36,7 +38,8 @@ fn part(progress: F64, start: F64, end: F64) -> F64 {
   share * share * (3.0 - 2.0 * share)
 }
 
-// The neighbor stays in his gap until the dig is done, and only then moves on.
+// The neighbor stays in his gap until the dig is done, and only then moves on. The next dig already
+// counts from his next gap, so the lawn has no light or shade until he's there.
 fn dig(from: Frame, to: Frame, progress: F64, is_seen: Bool) -> Frame {
   var frame = with_cards_moving(from, to, part(progress, 0.4, 0.75))
   frame.hour = blend(from.hour, to.hour, part(progress, 0.65, 1.0))
@@ -50,7 +53,7 @@ fn dig(from: Frame, to: Frame, progress: F64, is_seen: Bool) -> Frame {
   swap = part(progress, 0.7, 1.0)
   if swap < 0.5 {
     frame.gap = from.gap
-    frame.gaze = from.gaze
+    frame.gaze = none
   }
 
   frame.peek = (swap * 2.0 - 1.0).abs()

@@ -76,9 +76,15 @@ pub proof fn the_shade_is_never_out_of_date(
 ) {
   require allows(game, :dig(spot, dig))
 
-  spec frame = motion.frame(layout, game, from, at_rest(layout, game, lifted), progress)
-  claim if frame.gaze is some(gap) { foretells(game, gap, spot, dig) }
-  claim frame.gaze is none or frame.gaze == frame.gap
+  claim if motion.frame(layout, game, from, at_rest(layout, game, lifted), progress) returns frame {
+    if frame.gaze is some(gap) { frame.gap == gap and foretells(game, gap, spot, dig) }
+  }
+
+  // A motion only ever shows the shade that it ends on.
+  prove at_rest(layout, game, lifted).gaze == game.gap()
+  prove at_rest(layout, game, lifted).gap == game.gap()
+
+  the_gap_on_show_is_the_one_that_counts(layout, game, spot, dig)
 }
 
 // The hole can be seen from this gap just if the dig would give him a clue.
