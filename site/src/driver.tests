@@ -1,5 +1,9 @@
 // Steps that the page tests share.
-import test_tabs { BrowserTab, TestColor, css, open_tab, wait }
+import json
+import test_tabs { BrowserTab, TestColor, css, open_blank_tab, open_tab, wait }
+import ./rules/game { Move }
+import ./rules/neighbor { Neighbor }
+import ./rules/playthrough { Playthrough }
 import ./rules/yard { Spot }
 
 // Yard 7 has props at 25, 55 and 75. On Monday and Tuesday the neighbor can't see Poppy or Tulip at
@@ -10,6 +14,28 @@ pub fn open_yard() -> BrowserTab {
   tab.set_frame_rate(4)
   wait(500ms)
   tab
+}
+
+// Yard 7 after some days of nothing but pretending at Iris.
+pub fn days_of_bluffing(days: Int, neighbor: Neighbor = :biscuit) -> Playthrough {
+  day = List.filled(4, Move.dig(:iris, :pretend)) + [Move.sleep, Move.wake]
+  var playthrough = Playthrough { seed: 7, neighbor }
+  for _ in 0..days { playthrough.moves.extend(day) }
+  playthrough
+}
+
+pub fn open_with_save(saved: Playthrough, address: Str = "/") -> BrowserTab {
+  tab = open_blank_tab()
+  tab.store(:local, "week", json.encode(saved))
+  tab.visit(address)
+  tab
+}
+
+// Another tab saves this while this one is frozen, and so can't hear of it.
+pub fn miss_save(tab: BrowserTab, saved: Playthrough) {
+  tab.hide()
+  tab.store(:local, "week", json.encode(saved), is_heard: false)
+  tab.show()
 }
 
 // The color at a percentage of a canvas's width, and at a y in a picture that's `height` tall.

@@ -1,5 +1,8 @@
 import test_tabs { BrowserTab, css, open_blank_tab, open_tab, wait }
-import ./driver { careless_monday, open_yard, pick, pile, prompt, sleep_through_raid }
+import ./driver {
+  careless_monday, days_of_bluffing, miss_save, open_with_save, open_yard, pick, pile, prompt,
+  sleep_through_raid,
+}
 
 with test_tabs
 
@@ -65,12 +68,19 @@ test "a tab that was frozen through a raid can't erase it, by an undo or by a mo
   careless_monday(tab)
   var raided = json.decode<Playthrough>(tab.stored(:local, "week") else panic("it was saved"))
   raided.moves.push(:sleep)
-  tab.hide()
-  tab.store(:local, "week", json.encode(raided), is_heard: false)
-  tab.show()
+  miss_save(tab, raided)
   for key in each("u", "3 1").split(' ') { tab.press(key) }
   expect tab.stored(:local, "week") == json.encode(raided)
   expect tab.is_visible("Robbed!") and pile(tab, :clover) == "bone"
+}
+
+test "a tab that was frozen at a week's end can't erase the week that another has begun" {
+  tab = open_with_save(days_of_bluffing(7))
+  under_way = days_of_bluffing(3, neighbor: :baron)
+  miss_save(tab, under_way)
+  tab.click("Retry this yard")
+  expect tab.stored(:local, "week") == json.encode(under_way)
+  expect tab.texts(css(".turn h2")) == ["Thursday dawn dig 1 of 4"]
 }
 
 test "a reload in the middle of a raid doesn't save your cards" {
@@ -131,9 +141,7 @@ test "a move in a link's yard replaces the saved week" {
 }
 
 test "a worse week doesn't replace a best score" {
-  day = List.filled(4, Move.dig(:iris, :pretend)) + [Move.sleep, Move.wake]
-  var idle = Playthrough { seed: 7, neighbor: :baron }
-  for _ in 0..7 { idle.moves.extend(day) }
+  var idle = days_of_bluffing(7, neighbor: :baron)
   _ = idle.moves.pop()
   tab = open_blank_tab()
   tab.store(:local, "week", json.encode(idle))
