@@ -14,9 +14,9 @@ import ./views/stage { Stage }
 import ./views/turn { Turn }
 import ./words
 
-// No handler saves a move or an undo without first looking for another tab's moves.
-claim before saves.add(_) { saves.catch_up returned false }
-claim before saves.undo() { saves.catch_up returned false }
+// No handler saves the week without first looking for another tab's moves, or has another way to.
+claim before saves.save() { saves.catch_up returned false }
+claim never uses Storage.set except [saves.save, saves.note_score, sound.toggle]
 
 var is_choosing_week = false
 var is_reading_help = false
