@@ -36,8 +36,8 @@ at all, a dog tries the hole that he has ignored for longest.
 
 Undo goes back as far as dawn, and "How to play" lists the keys. The browser keeps one week, which
 its tabs share. A link such as `/?yard=7&dog=baron` deals the same week to everyone, and replaces the
-saved week once you make a move in it. If a tab has missed another's moves, your next move or undo
-there only brings it up to date.
+saved week once you make a move in it. If a tab has missed another's moves, your next move, undo or new
+week there only brings it up to date.
 
 A move takes effect at once, and the picture follows. For about a second after a dig, the lawn has no
 light or shade, while the eyes already show the next dig's.
@@ -70,7 +70,7 @@ These are proved of the page, as far as the middle column says.
 |-|-|-|
 | He reacts alike to a pretence, a burial and a digging up. | On every frame of a dig, his gap, his height in it, his "!" and the place that he looks at are the same for all three. The "!" comes for just the digs that he sees (picture/reaction.stet). | Playing and painting those frames. Three of his pixels are compared through each kind of dig, in the light and in the shade. |
 | The shade shows what he can't see. | On every frame that has shade, it's cast from a gap that sees just the holes where the next dig would give him a clue. By day, the frame between moves always has it (picture/reaction.stet). | Painting the shade from that gap. The lawn at each hole and the eyes below it are compared with a table made by hand, in all six layouts, from all four gaps and at two widths. |
-| One tab doesn't erase another's raid. | Every handler calls `saves.catch_up`, and hears that nothing was missed, before it saves a move or an undo (app.stet). This rests on Stet's experimental model of pages. | That `catch_up` notices a missed save. Two tabs that save within milliseconds can still lose a move, since browsers don't lock this storage. |
+| One tab doesn't save over moves of another's that it hasn't shown. | Every handler calls `saves.catch_up`, and hears that nothing was missed, before it saves the week in any way (app.stet). This rests on Stet's experimental model of pages. | That `catch_up` notices a missed save. Two tabs that save within milliseconds can still lose a move, since browsers don't lock this storage. |
 
 These are only tested too: the deal, how each neighbor turns his clues into his map (against a plain
 model), saving and replaying a week, the ranks, which move a click or a key makes, and all else that

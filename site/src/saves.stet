@@ -33,8 +33,8 @@ fn follow_other_tab() {
   if @stored.found is some(saved) { @current = saved }
 }
 
-// A tab that was frozen may have missed another's moves, and saving over those could erase a raid.
-// So call this before a move or an undo. It returns true if the game had moved on.
+// A tab that was frozen may have missed another's moves, and saving over those could erase them.
+// So call this before any save. It returns true if the game had moved on.
 pub fn catch_up() -> Bool {
   known = copy @current
   @stored.read_again()

@@ -83,6 +83,18 @@ test "a tab that was frozen at a week's end can't erase the week that another ha
   expect tab.texts(css(".turn h2")) == ["Thursday dawn dig 1 of 4"]
 }
 
+test "a frozen tab's new week waits until it has warned of the one that it would end" {
+  tab = open_with_save(days_of_bluffing(7))
+  under_way = days_of_bluffing(3, neighbor: :baron)
+  miss_save(tab, under_way)
+  tab.click("Play again")
+  tab.click("Pepper")
+  expect tab.stored(:local, "week") == json.encode(under_way)
+  expect tab.is_visible("This ends the week that you're playing.")
+  tab.click("Pepper")
+  expect tab.is_visible("Pepper, next door")
+}
+
 test "a reload in the middle of a raid doesn't save your cards" {
   tab = open_yard()
   careless_monday(tab)

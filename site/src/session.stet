@@ -94,10 +94,13 @@ pub fn undo() {
   intend(Intent {})
 }
 
-pub fn begin(playthrough: Playthrough) {
+// Returns false if it only found another tab's moves, which the player should see before ending them.
+pub fn begin(playthrough: Playthrough) -> Bool {
+  if saves.catch_up() { return false }
   playback.cancel()
   saves.open(playthrough)
   intend(Intent {})
+  true
 }
 
 // Call this just before the change that it's to show.

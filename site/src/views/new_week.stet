@@ -11,8 +11,7 @@ import ./sketch { Portrait }
 
 pub view NewWeek(on.close) {
   fn begin(neighbor: Neighbor) {
-    session.begin(saves.fresh(neighbor))
-    on.close()
+    if session.begin(saves.fresh(neighbor)) { on.close() }
   }
 
   <dialog.Dialog aria-label="New week" on.close={on.close()}>
@@ -42,7 +41,7 @@ pub view NewWeek(on.close) {
 pub view Encores(on.new_week) {
   <div class="row">
     <button class="primary" on.click={on.new_week()}>"Play again"</button>
-    <button on.click={session.begin(Playthrough { ..saves.current, moves: [] })}>
+    <button on.click={_ = session.begin(Playthrough { ..saves.current, moves: [] })}>
       "Retry this yard"
     </button>
     <button on.click={await copy_link()}>"Share it"</button>
