@@ -164,3 +164,11 @@ test "a worse week doesn't replace a best score" {
   tab.click("Play again")
   expect tab.texts(css(".badge")) == ["Your best: 40"]
 }
+
+test "a link says that digging there ends your week, and offers the way back" {
+  tab = open_with_save(days_of_bluffing(3), address: "/?yard=8")
+  expect tab.is_visible("Your first dig here ends the week that you were playing.")
+  tab.click("Go back to it")
+  expect tab.texts(css(".turn h2")) == ["Thursday dawn dig 1 of 4"]
+  expect tab.address() == "/"
+}
