@@ -27,6 +27,7 @@ pub fn days_of_bluffing(days: Int, neighbor: Neighbor = :biscuit) -> Playthrough
 pub fn open_with_save(saved: Playthrough, address: Str = "/") -> BrowserTab {
   tab = open_blank_tab()
   tab.store(:local, "week", json.encode(saved))
+  tab.set_frame_rate(1)
   tab.visit(address)
   tab
 }

@@ -172,3 +172,20 @@ test "a link says that digging there ends your week, and offers the way back" {
   expect tab.texts(css(".turn h2")) == ["Thursday dawn dig 1 of 4"]
   expect tab.address() == "/"
 }
+
+test "wherever a press would end a week that's under way, the page says so first, and only then" {
+  set_time_limit(120s)
+  (days, starts_over) = (each(0, 3, 7), each(false, true))
+  saved = days_of_bluffing(days)
+  tab = open_with_save(saved)
+  for address in ["/", "/?yard=7", "/?yard=8", "/?yard=7&dog=baron"] {
+    tab.store(:local, "week", json.encode(saved))
+    tab.visit(address)
+    if starts_over { tab.click("New week") }
+    was_warned = tab.has_text(css(if starts_over { "dialog" } else { "main" }), "ends the week")
+    if starts_over { tab.click("Pepper") } else { tab.press("1") }
+    kept = json.decode<Playthrough>(tab.stored(:local, "week") else panic("it was saved"))
+    expect was_warned == (days == 3 and kept.moves.size < saved.moves.size)
+    expect not tab.has_text(css("main"), "ends the week")
+  }
+}
