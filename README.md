@@ -36,7 +36,8 @@ at all, a dog tries the hole that he has ignored for longest.
 
 Undo goes back as far as dawn, and "How to play" lists the keys. The browser keeps one week, which
 its tabs share. A link such as `/?yard=7&dog=baron` deals the same week to everyone, and replaces the
-saved week once you make a move in it. If a tab has missed another's moves, your next move, undo or new
+saved week once you make a move in it. If that week is under way, the page warns you, and offers to
+go back to it. If a tab has missed another's moves, your next move, undo or new
 week there only brings it up to date.
 
 A move takes effect at once, and the picture follows. For about a second after a dig, the lawn has no

@@ -15,6 +15,9 @@ h1, h2, h3, p { margin: 0; }
 
 main { max-width: 90rem; margin: 0 auto; padding: 0 1rem 1rem; }
 
+/* The yard gives up this much, so that a warning above it pushes nothing off the screen. */
+main:has(> .link-warning) { --warning-height: 3.5rem; }
+
 .top { display: flex; align-items: center; gap: 0.25rem 1.5rem; min-height: 4rem; }
 .top h1 { font-size: 1.6rem; font-weight: 700; color: var(--primary-text); white-space: nowrap; }
 

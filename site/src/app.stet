@@ -7,7 +7,7 @@ import ./sound
 import ./views/calendar { Calendar }
 import ./views/diary { Diary }
 import ./views/help { Help }
-import ./views/new_week { Encores, NewWeek }
+import ./views/new_week { Encores, LinkWarning, NewWeek }
 import ./views/reveal { Reveal }
 import ./views/sketch { Portrait }
 import ./views/stage { Stage }
@@ -24,6 +24,7 @@ var is_reading_help = false
 view Page() {
   <main on.keydown={keys.press(event)}>
     <TopBar/>
+    <LinkWarning/>
     if session.game.phase == :over {
       <Reveal game={session.game}><Encores on.new_week={@is_choosing_week = true}/></Reveal>
     } else {

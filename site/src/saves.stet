@@ -11,12 +11,16 @@ data BestScores is Json { by_neighbor: Map<Neighbor, Int> = Map() }
 live stored = storage.slot(
   "week",
   Playthrough { seed: 0, neighbor: :biscuit },
-  on.outside_change: follow_other_tab(),
+  on.outside_change: follow_save(),
 )
 
 live best_scores = storage.slot("best", BestScores {})
 
 pub var current = opening()
+
+// A link's yard is open in place of a week that's under way, so the next save would end that week.
+pub live is_week_set_aside =
+  @stored.found is some(saved) and saved != @current and saved.is_under_way()
 
 // A link's yard comes first, then the saved week, and then a new one.
 fn opening() -> Playthrough {
@@ -29,7 +33,7 @@ fn opening() -> Playthrough {
   Playthrough { seed, neighbor }
 }
 
-fn follow_other_tab() {
+fn follow_save() {
   if @stored.found is some(saved) { @current = saved }
 }
 
@@ -60,9 +64,18 @@ pub fn undo() {
   save()
 }
 
-// A link is dropped from the address, or a reload would go back to its yard.
+pub fn leave_link() {
+  follow_save()
+  drop_link()
+}
+
 fn save() {
   @stored.set(@current)
+  drop_link()
+}
+
+// With a link still in the address, a reload would go back to its yard.
+fn drop_link() {
   if router.query("yard") is not none { router.replace("/") }
 }
 

@@ -140,6 +140,7 @@ test "when storage fills up, the game doesn't slip back to its last save" {
   tab.set_storage_full(true)
   for key in "5 5 u 1".split(' ') { tab.press(key) }
   expect pile(tab, :iris) == "sock on bone" and pile(tab, :poppy) == "ball"
+  expect not tab.is_visible("Go back to it")
 }
 
 test "a move in a link's yard replaces the saved week" {
@@ -168,6 +169,8 @@ test "a worse week doesn't replace a best score" {
 test "a link says that digging there ends your week, and offers the way back" {
   tab = open_with_save(days_of_bluffing(3), address: "/?yard=8")
   expect tab.is_visible("Your first dig here ends the week that you were playing.")
+  hole = tab.bounding_box(css(".hole.iris"))
+  expect hole.y + hole.height <= 800.0
   tab.click("Go back to it")
   expect tab.texts(css(".turn h2")) == ["Thursday dawn dig 1 of 4"]
   expect tab.address() == "/"

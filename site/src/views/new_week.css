@@ -2,3 +2,6 @@
 .rival { justify-content: start; height: auto; padding: 0.7rem; text-align: start; white-space: normal; }
 strong { margin-inline-end: 0.5rem; font-size: 1.05rem; }
 small { display: block; margin-top: 0.2rem; font-weight: 400; }
+
+.link-warning { display: flex; align-items: center; justify-content: space-between; gap: 0.5rem; margin: 0 0 0.5rem; padding-block: 0.4rem; }
+.link-warning button { flex: none; }

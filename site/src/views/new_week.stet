@@ -16,7 +16,7 @@ pub view NewWeek(on.close) {
 
   <dialog.Dialog aria-label="New week" on.close={on.close()}>
     <h2>"Who lives next door?"</h2>
-    if session.game.phase != :over and not saves.current.moves.is_empty() {
+    if saves.current.is_under_way() or saves.is_week_set_aside {
       <p class="danger">"This ends the week that you're playing."</p>
     }
     <div class="dogs">
@@ -35,6 +35,15 @@ pub view NewWeek(on.close) {
     </div>
     <footer><button autofocus on.click={on.close()}>"Cancel"</button></footer>
   </dialog.Dialog>
+}
+
+pub view LinkWarning() {
+  if saves.is_week_set_aside {
+    <div class="alert warning link-warning" role="alert">
+      <p>"Your first dig here ends the week that you were playing."</p>
+      <button on.click={saves.leave_link()}>"Go back to it"</button>
+    </div>
+  }
 }
 
 // These are offered at the week's end.

@@ -1,7 +1,7 @@
 .stage {
   position: relative;
   container-type: size;
-  height: clamp(30rem, 100dvh - 5.25rem, min(56rem, 76vw));
+  height: clamp(30rem, 100dvh - 5.25rem - var(--warning-height, 0rem), min(56rem, 76vw));
   border-radius: 1rem;
   overflow: hidden;
   box-shadow: 0 6px 24px #3a261833;
@@ -10,7 +10,7 @@
 canvas { display: block; width: 100%; height: 100%; }
 
 @media (max-width: 52rem) {
-  .stage { height: clamp(22rem, 100dvh - 20rem, 125vw); }
+  .stage { height: clamp(22rem, 100dvh - 20rem - var(--warning-height, 0rem), 125vw); }
 }
 
 /* Each hole's button lies over its strip of the picture. */
