@@ -1,5 +1,5 @@
 import test_tabs { BrowserTab, TestColor, css, role }
-import ../driver { open_yard, paper_kind, pixel, play_tidy_week }
+import ../driver { days_of_bluffing, miss_save, open_yard, paper_kind, pixel, play_tidy_week }
 
 with test_tabs
 
@@ -42,4 +42,13 @@ test "the week ends with a score, and his mental map beside the truth" {
   expect crossed_holes(tab) == [:daisy]
   expect tab.texts(css(".story p"))
     == ["Biscuit raided Daisy and stole two socks. It was the fullest hole on his map."]
+}
+
+test "a tab that catches up with another finished week draws that week's maps" {
+  set_time_limit(120s)
+  tab = open_yard()
+  play_tidy_week(tab)
+  miss_save(tab, days_of_bluffing(7))
+  tab.click("Retry this yard")
+  expect figures(tab, :truth) == "0 0 0 0 0" and drawn_cards(tab, :truth) == [0, 0, 0, 0, 0]
 }
