@@ -1,5 +1,12 @@
-import test_tabs { css }
-import ./driver { open_yard }
+import json
+import random
+import test_tabs { BrowserTab, TestColor, css, wait }
+import ./driver { open_yard, pixel }
+import ./rules/game { Game }
+import ./rules/helpers { allowed_moves }
+import ./rules/neighbor { Neighbor }
+import ./rules/playthrough { Playthrough }
+import ./rules/week { deal }
 
 with test_tabs
 
@@ -29,4 +36,38 @@ test "muting lasts through a reload" {
   tab.reload()
   tab.click("Unmute")
   expect tab.is_visible("Mute")
+}
+
+// It stops early if the week ends.
+fn random_play(seed: Int, moves: Int) -> Playthrough {
+  var rng = random.new(seed), playthrough = Playthrough { seed, neighbor: Neighbor.all[seed % 3] }
+  var game = Game(deal(seed), playthrough.neighbor)
+  while playthrough.moves.size < moves and rng.choice(allowed_moves(game)) is some(move) {
+    expect game.play(move)
+    playthrough.moves.push(move)
+  }
+
+  playthrough
+}
+
+// Some colors from each canvas that shows. A map's are at his face and each hole's lowest card.
+fn sample_canvases(tab: BrowserTab) -> List<TestColor> {
+  wait(1s)
+  holders = [".stage", ".rival", ".face:nth-child(2)", ".side-mental", ".side-truth"]
+  points = [(50.0, 8.0), (50.0, 45.0)] + [7.0, 27.0, 47.0, 67.0, 87.0].map(x => (x, 89.0))
+  holders
+    .filter(holder => tab.count(css("{holder} canvas")) == 1)
+    .flat_map(holder => points.map(((x, y)) => pixel(tab, "{holder} canvas", x, y, height: 100.0)))
+}
+
+test "whatever another tab saves, each canvas shows what it would after a reload" {
+  set_time_limit(120s)
+  tab = open_yard()
+  tab.set_reduced_motion(true)
+  for seed, moves in [2, 9, 4, 30, 99, 99, 99, 17] {
+    tab.store(:local, "week", json.encode(random_play(seed, moves)))
+    followed = sample_canvases(tab)
+    tab.visit("/")
+    expect followed.size >= 14 and followed == sample_canvases(tab)
+  }
 }
