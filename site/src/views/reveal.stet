@@ -28,7 +28,7 @@ pub view Reveal(game: Game, children: view()) {
       }
     </tabs.Tabs>
     <tabs.Panel id="nights">
-      <div class="sides" key={@chapter}>
+      <div class="sides">
         for side in Side.all { <Picture game={game} chapter={@chapter} side={side}/> }
       </div>
       <Story game={game} chapter={@chapter}/>
@@ -71,7 +71,8 @@ view Picture(game: Game, chapter: Chapter, side: Side) {
     <figcaption>
       if side == :mental { "What {game.neighbor.label} thought" } else { "The truth" }
     </figcaption>
-    <canvas aria-hidden="true" on.mount={await keep_drawn(element)}></canvas>
+    // The key is all that's drawn, so the canvas starts over whenever any of that changes.
+    <canvas key={(@comparison, game.neighbor)} aria-hidden="true" on.mount={await keep_drawn(element)}></canvas>
     <ul>
       for spot in Spot.all {
         pile = @comparison.holes[Int(spot)].cards
