@@ -30,3 +30,9 @@ test "keys don't dig behind the help" {
   tab.click("Let's dig")
   expect pile(tab, :poppy) == "empty"
 }
+
+test "choosing a card at midnight doesn't drop the one that you've lifted" {
+  tab = open_yard()
+  for key in "3 3 p 5 5 3 q 1".split(' ') { tab.press(key) }
+  expect pile(tab, :poppy) == "sock" and pile(tab, :clover) == "bone"
+}
