@@ -36,3 +36,19 @@ test "choosing a card at midnight doesn't drop the one that you've lifted" {
   for key in "3 3 p 5 5 3 q 1".split(' ') { tab.press(key) }
   expect pile(tab, :poppy) == "sock" and pile(tab, :clover) == "bone"
 }
+
+test "at each step of a night, the keys for the day's tools change nothing" {
+  set_time_limit(120s)
+  tab = open_yard()
+  for key in "3 3 p 5".split(' ') { tab.press(key) }
+
+  // These are the last dig, a refused lift, a lift, a move, a second lift and going to sleep.
+  for step in "5 1 3 1 3 s".split(' ') {
+    tab.press(step)
+    before = tab.screen()
+    for command in commands.filter(command => command.id is :choose(_)) {
+      tab.press(command.keys)
+      expect tab.screen() == before
+    }
+  }
+}
