@@ -45,6 +45,7 @@ fn usual_tool(game: Game) -> Dig {
 }
 
 pub fn choose(tool: Dig) {
+  if @latest.phase is not :daylight(_) { return }
   if tool is :bury(slot) and slot >= @latest.stash.mouth.size { return }
   intend(Intent { tool })
 }
