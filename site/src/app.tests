@@ -1,7 +1,7 @@
 import json
 import random
 import test_tabs { BrowserTab, TestColor, css, wait }
-import ./driver { open_yard, pixel }
+import ./driver { open_yard, pick, pixel, prompt, sleep_through_raid }
 import ./rules/game { Game }
 import ./rules/helpers { allowed_moves }
 import ./rules/neighbor { Neighbor }
@@ -15,6 +15,16 @@ test "the help gives the points for each size of set" {
   tab.click("How to play")
   expect tab.texts(css(".prices li"))
     == ["3 cards 6", "4 cards 10", "5 cards 15", "6 cards 21", "7 cards 28"]
+}
+
+test "the help warns that he can raid a hole that he never saw dug" {
+  tab = open_yard()
+  pick(tab, [:poppy, :daisy, :daisy, :iris])
+  expect tab.count(css(".diary li")) == 4 and tab.count(css(".diary .seen")) == 0
+  sleep_through_raid(tab)
+  expect prompt(tab) == "Biscuit raided Poppy and stole a bone."
+  tab.click("How to play")
+  expect tab.has_text(css(".help"), "even if he never saw it dug")
 }
 
 test "on a phone, the yard and its controls fit on one screen" {
