@@ -7,6 +7,7 @@ import ./rules/helpers { allowed_moves }
 import ./rules/neighbor { Neighbor }
 import ./rules/playthrough { Playthrough }
 import ./rules/week { deal }
+import ./words { Motive }
 
 with test_tabs
 
@@ -25,6 +26,18 @@ test "the help warns that he can raid a hole that he never saw dug" {
   expect prompt(tab) == "Biscuit raided Poppy and stole a bone."
   tab.click("How to play")
   expect tab.has_text(css(".help"), "even if he never saw it dug")
+}
+
+table rule_behind(motive: Motive) -> Str {
+  :fullest  => "the hole that he thinks is fullest"
+  :tie      => "in a tie, the one that he noticed last"
+  :no_hunch => "With no hunch at all, he tries the one that he has ignored for longest"
+}
+
+test "every reason that the week's end can give for a raid is in the help" {
+  tab = open_yard()
+  tab.click("How to play")
+  for motive in Motive.all { expect tab.has_text(css(".help"), rule_behind(motive)) }
 }
 
 test "on a phone, the yard and its controls fit on one screen" {

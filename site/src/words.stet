@@ -100,15 +100,14 @@ pub fn fraction(quarters: Int) -> Text {
 
 expect [0, 1, 4, 6, 11].map(quarters => fraction(quarters)) == ["0", "¼", "1", "1½", "2¾"]
 
-pub fn motive(night: Night) -> Str {
+pub table Motive | story: Str {
+  fullest | "It was the fullest hole on his map."
+  tie | "His best hunches were tied, and this one had the freshest clue."
+  no_hunch | "With no hunch at all, he tried the hole that he'd ignored for longest."
+}
+
+pub fn motive(night: Night) -> Motive {
   best = night.map.at(night.target).quarters
-  if best == 0 {
-    return "With no hunch at all, he tried the hole that he'd ignored for longest."
-  }
-
-  if night.map.hunches.count(hunch => hunch.quarters == best) > 1 {
-    return "His best hunches were tied, and this one had the freshest clue."
-  }
-
-  "It was the fullest hole on his map."
+  if best == 0 { return :no_hunch }
+  if night.map.hunches.count(hunch => hunch.quarters == best) > 1 { :tie } else { :fullest }
 }

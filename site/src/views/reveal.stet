@@ -91,7 +91,7 @@ view Picture(game: Game, chapter: Chapter, side: Side) {
 view Story(game: Game, chapter: Chapter) {
   <div class="story">
     if chapter is :night(day) and game.nights.get(Int(day)) is some(night) {
-      <p>"{words.describe_raid(game.neighbor, night)} {words.motive(night)}"</p>
+      <p>"{words.describe_raid(game.neighbor, night)} {words.motive(night).story}"</p>
       <Entries entries={night.diary}/>
     } else {
       <p>"This is how the week ended. Pick a night to see both maps just before his raid."</p>
