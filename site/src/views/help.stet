@@ -47,8 +47,9 @@ pub view Help(on.close) {
     </p>
     <p>
       <b>"Then he raids"</b>
-      " the hole that he thinks is fullest, or in a tie, the one that he noticed last. He takes"
-      " the top two cards, and remembers how many he left. Better bury them again!"
+      " the hole that he thinks is fullest, or in a tie, the one that he noticed last. With no"
+      " hunch at all, he tries the one that he has ignored for longest, even if he never saw it dug."
+      " He takes the top two cards, and remembers how many he left. Better bury them again!"
     </p>
     <details><summary>"Keys"</summary><shortcuts.Sheet commands={keys.commands}/></details>
     <footer><button class="primary" on.click={on.close()}>"Let's dig"</button></footer>
