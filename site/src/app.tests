@@ -48,6 +48,13 @@ test "on a phone, the yard and its controls fit on one screen" {
   expect button.y + button.height <= 700.0
 }
 
+test "on a narrow phone, the next find stays on the screen" {
+  tab = open_yard()
+  tab.resize(320, 640)
+  find = tab.bounding_box(css(".find"))
+  expect find.x + find.width <= 320.0
+}
+
 test "clicking at random breaks nothing" {
   set_time_limit(120s)
   open_yard().run_random_steps(80)
