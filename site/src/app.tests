@@ -101,3 +101,18 @@ test "whatever another tab saves, each canvas shows what it would after a reload
     expect followed.size >= 14 and followed == sample_canvases(tab)
   }
 }
+
+test "at any width and any point in the week, nothing sticks out of the page or its panel" {
+  set_time_limit(120s)
+  tab = open_yard()
+  for seed, moves in [0, 4, 5, 9, 20, 33, 99] {
+    tab.store(:local, "week", json.encode(random_play(seed, moves)))
+
+    // The last three are each just past a point where the layout changes.
+    for width in [320, 340, 641, 833, 1153] {
+      tab.resize(width, 700)
+      expect not tab.overflows_horizontally(css("html"))
+      expect not tab.overflows_horizontally(css(".turn, .verdict"))
+    }
+  }
+}
