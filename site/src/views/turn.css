@@ -48,6 +48,6 @@ h2 small { font: 0.8rem var(--font-sans); white-space: nowrap; }
   .turn { min-height: 14rem; gap: 0.4rem; }
   .cards { gap: 0.5rem; }
   [role="status"] { min-height: 0; }
-  .face { height: 4.25rem; width: 6.5rem; gap: 0; }
+  .face { height: 4.25rem; width: min(6.5rem, 50vw - 4.75rem); gap: 0; }
   .face :global(.thing) { width: 2.6rem; }
 }
