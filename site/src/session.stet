@@ -95,7 +95,8 @@ pub fn undo() {
   intend(Intent {})
 }
 
-// Returns false if it only found another tab's moves, which the player should see before ending them.
+// Returns false if it only found another tab's moves, which the player should see before ending
+// them.
 pub fn begin(playthrough: Playthrough) -> Bool {
   if saves.catch_up() { return false }
   playback.cancel()

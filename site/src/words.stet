@@ -101,9 +101,9 @@ pub fn fraction(quarters: Int) -> Text {
 expect [0, 1, 4, 6, 11].map(quarters => fraction(quarters)) == ["0", "¼", "1", "1½", "2¾"]
 
 pub table Motive | story: Str {
-  fullest | "It was the fullest hole on his map."
-  tie | "His best hunches were tied, and this one had the freshest clue."
-  no_hunch | "With no hunch at all, he tried the hole that he'd ignored for longest."
+  fullest        | "It was the fullest hole on his map."
+  tie            | "His best hunches were tied, and this one had the freshest clue."
+  no_hunch       | "With no hunch at all, he tried the hole that he'd ignored for longest."
 }
 
 pub fn motive(night: Night) -> Motive {

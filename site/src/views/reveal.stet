@@ -72,7 +72,11 @@ view Picture(game: Game, chapter: Chapter, side: Side) {
       if side == :mental { "What {game.neighbor.label} thought" } else { "The truth" }
     </figcaption>
     // The key is all that's drawn, so the canvas starts over whenever any of that changes.
-    <canvas key={(@comparison, game.neighbor)} aria-hidden="true" on.mount={await keep_drawn(element)}></canvas>
+    <canvas
+      key={(@comparison, game.neighbor)}
+      aria-hidden="true"
+      on.mount={await keep_drawn(element)}
+    ></canvas>
     <ul>
       for spot in Spot.all {
         pile = @comparison.holes[Int(spot)].cards
