@@ -56,7 +56,7 @@ other code, such as the score, undo and the picture, cover the calls that return
 | He learns only where the digs in his line of sight were, and how many cards his own raids found and left. | game, yard |
 | He chooses his raid from those clues alone. With the same clues, the same dog raids the same hole, whatever the holes hold. | game, secrecy |
 | A pretend dig gives him just the same clue as a real one. A hidden dig or a midnight move gives none. | secrecy |
-| He raids a hole that's fullest on his map. A tie goes to the one that the map marks as freshest, or with no hunch at all, as stalest. While he has any hunch, he never raids a hole that he has no clue about. | neighbor, fairness |
+| He raids a hole that's fullest on his map. A tie goes to the one that the map marks as freshest, or with no hunch at all, as stalest. While he has any hunch, he never raids a hole that he has no clue about. A dig that he has seen since his last raid always gives him a hunch, and just after a raid he knows how many cards he left. | neighbor, fairness |
 | A week has seven days. Each has exactly four digs, then at most two midnight moves, and then one raid, which takes the top two cards, or as many as there are. | game, fairness |
 | Your mouth never holds more than two cards, or a hole more than seven. | stash, hole |
 | A dig by day is refused only for want of a card or of room. So is each of a night's two moves from one hole to another. A refused move changes nothing, and there's always a move until the week is over. | fairness, game |

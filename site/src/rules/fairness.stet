@@ -49,3 +49,15 @@ pub proof fn a_secret_hole_is_safe_behind_a_decoy(
   require neighbor.mental_map(clues).at(decoy).quarters > 0
   claim neighbor.mental_map(clues).target() != secret
 }
+
+// So any dig that he has seen since his last raid, even a bluff, keeps him from your secret holes.
+pub proof fn a_bluff_in_his_sight_is_a_decoy(
+  neighbor: Neighbor,
+  clues: [Clue],
+  secret: Spot,
+  bluff: Spot,
+) {
+  require clues.last() == some(Clue.saw_dig(bluff))
+  require not clues.any(clue => clue.spot() == secret)
+  claim neighbor.mental_map(clues).target() != secret
+}

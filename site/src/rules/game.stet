@@ -47,7 +47,7 @@ pub type Game {
 }
   // There's exactly one raid a night, for seven nights.
   claim @nights.size == Int(@day) + if @phase is :raided | :over { 1 } else { 0 }
-  claim if @phase == :over { @day == :sunday }
+  claim if @phase == :over { @day == :sunday and @nights.size == 7 }
   // Every day has four digs before its raid, and at most two midnight moves.
   claim every night in @nights { digs_in(night.diary) == 4 and carries_in(night.diary) <= 2 }
   claim match @phase {

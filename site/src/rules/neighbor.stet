@@ -37,12 +37,17 @@ pub fn Neighbor.mental_map(self, clues: [Clue]) -> MentalMap {
     if result.at(spot).quarters > 0 { clues.any(clue => clue.spot() == spot) }
   }
 
+  // Every dog falls for a dig that he has just seen, and knows what his raid has just left.
+  claim if clues.last() is some(clue) { believes(result, clue) }
+
   var map = MentalMap {}
   for i, clue in clues {
     // A hunch grows too slowly to overflow.
     invariant every hunch in map.hunches {
       1 <= hunch.trust <= 4 and 0 <= hunch.quarters <= 28 + 4 * i
     }
+
+    invariant if i > 0 { believes(map, clues[i - 1]) }
 
     at = Int(clue.spot())
     match clue {
@@ -54,6 +59,13 @@ pub fn Neighbor.mental_map(self, clues: [Clue]) -> MentalMap {
   }
 
   map
+}
+
+spec fn believes(map: MentalMap, clue: Clue) -> Bool {
+  match clue {
+    :saw_dig(spot) => map.at(spot).quarters > 0
+    :raided(spot, _, left) => map.at(spot).quarters == 4 * left
+  }
 }
 
 fn Neighbor.learn_from_raid(
