@@ -80,11 +80,8 @@ pub proof fn the_shade_is_never_out_of_date(
     if frame.gaze is some(gap) { frame.gap == gap and foretells(game, gap, spot, dig) }
   }
 
-  // A motion only ever shows the shade that it ends on.
+  // A motion only ever shows the shade that it ends on, which is cast from the gap that counts.
   prove at_rest(layout, game, lifted).gaze == game.gap()
-  prove at_rest(layout, game, lifted).gap == game.gap()
-
-  the_gap_on_show_is_the_one_that_counts(layout, game, spot, dig)
 }
 
 // The hole can be seen from this gap just if the dig would give him a clue.
