@@ -12,11 +12,16 @@ one has only been tried in Chromium.
     stet prove
     stet release        # writes the site to site/dist
 
-## An open question
+## Open questions
 
-The spec says that he chooses his raid only from digs that he saw and his earlier raids. That's read
-here as a limit on what he knows. So with no hunch at all he still raids, perhaps at a hole that he
-never saw dug. Should he keep to the holes that he has a clue about?
+- **May he raid a hole that he never saw dug?** The spec says that he raids each night, and chooses
+  only from digs that he saw and his earlier raids. That's read here as a limit on what he knows. So
+  with no hunch at all he still raids, and tries first the holes that he has no clue about. At
+  `/?yard=7`, dig at Poppy, Daisy, Daisy and Iris: he sees nothing, and robs Poppy. He could instead
+  stay home, or keep to holes that he has a clue about. Either way a hidden hole would be wholly safe,
+  so there'd be little need to bluff, and saved weeks could replay differently.
+- **Should he know that a hole holds only seven cards?** He doesn't, so he can believe in eight or
+  more. His map then gives the figure, but has room to draw only seven.
 
 ## How to play
 
@@ -29,16 +34,17 @@ never saw dug. Should he keep to the holes that he has a clue about?
 - **At the week's end,** three to seven of a kind that lie together in a hole score 6, 10, 15, 21 or
   28 points. A golden card doubles its set. Cards in your mouth score nothing.
 
-There are three neighbors. Biscuit halves his hunches overnight, apart from what he has just seen in
-his raid. Pepper keeps a plain count. Baron halves the worth of digs at a hole each time it holds
-less than he expected, down to a quarter. A tie goes to the hole with the latest clue. With no hunch
-at all, a dog tries the hole that he has ignored for longest.
+There are three neighbors. Biscuit halves his hunches overnight, rounding down to a quarter of a card,
+apart from what he has just seen in his raid. Pepper keeps a plain count. Baron halves the worth of
+digs at a hole each time it holds less than he expected, down to a quarter. A tie goes to the hole
+with the latest clue. With no hunch at all, a dog tries the hole that he has ignored for longest,
+starting from the left.
 
 Undo goes back as far as dawn, and "How to play" lists the keys. The browser keeps one week, which
 its tabs share. A link such as `/?yard=7&dog=baron` deals the same week to everyone, and replaces the
 saved week once you make a move in it. If that week is under way, the page warns you, and offers to
-go back to it. If a tab has missed another's moves, your next move, undo or new
-week there only brings it up to date.
+go back to it. A move in another tab takes the link's tab back to the saved week too. If a tab has
+missed another's moves, your next move, undo or new week there only brings it up to date.
 
 A move takes effect at once, and the picture follows. For about a second after a dig, the lawn has no
 light or shade, while the eyes already show the next dig's.
@@ -71,13 +77,15 @@ These are proved of the page, as far as the middle column says.
 |-|-|-|
 | He reacts alike to a pretence, a burial and a digging up. | On every frame of a dig, his gap, his height in it, his "!" and the place that he looks at are the same for all three. The "!" comes for just the digs that he sees (picture/reaction.stet). | Playing and painting those frames. Three of his pixels are compared through each kind of dig, in the light and in the shade. |
 | The shade shows what he can't see. | On every frame that has shade, it's cast from a gap that sees just the holes where the next dig would give him a clue. By day, the frame between moves always has it (picture/reaction.stet). | Painting the shade from that gap. The lawn at each hole and the eyes below it are compared with a table made by hand, in all six layouts, from all four gaps and at two widths. |
-| One tab doesn't save over moves of another's that it hasn't shown. | Every handler calls `saves.catch_up`, and hears that nothing was missed, before it saves the week in any way (app.stet). This rests on Stet's experimental model of pages. | That `catch_up` notices a missed save. Two tabs that save within milliseconds can still lose a move, since browsers don't lock this storage. |
+| One tab doesn't save over moves of another's that it hasn't shown. | Every handler calls `saves.catch_up`, and hears that nothing was missed, before it saves the week in any way (app.stet). This rests on Stet's experimental model of pages. | That `catch_up` notices a missed save. Two tabs that save at almost the same moment can still lose a move, since browsers don't lock this storage. In Chromium, one was lost at 10 ms apart, and none at 50 ms. |
 
 These are only tested too: the deal, how each neighbor turns his clues into his map (against a plain
-model), saving and replaying a week, the ranks, which move a click or a key makes, and all else that
-the page shows. The page tests read back its words and figures. They also read the canvases' pixels
-for the cards, his place at the fence and both maps at the end. The rest of the artwork has only been
-looked at, and the sounds haven't been listened to. No rule is left to a check at run time.
+model), saving and replaying a week, the warning before a week is ended, the ranks, which move a click
+or a key makes, and all else that the page shows. The page tests read back its words and figures, and
+check that it fits from 320 pixels up. They also read the canvases' pixels for the cards, his place at
+the fence and both maps at the end, and check that those follow another tab's saves. The rest of the
+artwork has only been looked at, and the sounds haven't been listened to. No rule is left to a check
+at run time.
 
 ## The code
 
