@@ -12,17 +12,6 @@ one has only been tried in Chromium.
     stet prove
     stet release        # writes the site to site/dist
 
-## Open questions
-
-- **May he raid a hole that he never saw dug?** The spec says that he raids each night, and chooses
-  only from digs that he saw and his earlier raids. That's read here as a limit on what he knows. So
-  with no hunch at all he still raids, and tries first the holes that he has no clue about. At
-  `/?yard=7`, dig at Poppy, Daisy, Daisy and Iris: he sees nothing, and robs Poppy. He could instead
-  stay home, or keep to holes that he has a clue about. Either way a hidden hole would be wholly safe,
-  so there'd be little need to bluff, and saved weeks could replay differently.
-- **Should he know that a hole holds only seven cards?** He doesn't, so he can believe in eight or
-  more. His map then gives the figure, but has room to draw only seven.
-
 ## How to play
 
 - **By day** you get three finds and four digs. Choose a card, Pretend or Dig up, and then a hole.
@@ -38,7 +27,8 @@ There are three neighbors. Biscuit halves his hunches overnight, rounding down t
 apart from what he has just seen in his raid. Pepper keeps a plain count. Baron halves the worth of
 digs at a hole each time it holds less than he expected, down to a quarter. A tie goes to the hole
 with the latest clue. With no hunch at all, a dog tries the hole that he has ignored for longest,
-starting from the left.
+starting from the left. So he may raid a hole that he never saw dug. He doesn't know that a hole holds
+only seven cards, and can believe in eight or more. His map then gives the figure, and draws seven.
 
 Undo goes back as far as dawn, and "How to play" lists the keys. The browser keeps one week, which
 its tabs share. A link such as `/?yard=7&dog=baron` deals the same week to everyone, and replaces the
@@ -48,6 +38,34 @@ missed another's moves, your next move, undo or new week there only brings it up
 
 A move takes effect at once, and the picture follows. For about a second after a dig, the lawn has no
 light or shade, while the eyes already show the next dig's.
+
+A phone on its side shows the fence, the whole piles, their eyes, your mouth and the tools without
+scrolling. A screen reader gets each hole's cards, their tags, and its eyes for the rest of the day.
+
+### Play fetch
+
+In a fetch week, your person wants certain cards back. Choose one by the "Play fetch" switch in "New
+week", or by `fetch=1` in a link to a yard, as in `/?yard=7&dog=baron&fetch=1`. Any other link, an
+older save and a first visit give a plain week. A link that differs from the saved week only in kind
+is another week. Like `dog`, `fetch` does nothing without `yard`.
+
+- **Tags.** The first find of Monday, Tuesday, Wednesday and Thursday each wears a tag. Each tag names
+  a different day, at least two days after its find. That allows 16 schedules, which are sorted by
+  Monday's tag, then Tuesday's and so on, and numbered from 0. The yard's number modulo 16 picks one
+  (15 for yard -1). A tagged card is otherwise ordinary, and its tag tells the neighbor nothing.
+- **Fetching.** If that very card is in your mouth just after the fourth dig of its day, it's fetched,
+  for 25 points at once. Otherwise it's missed, which costs nothing. Another card of its kind won't
+  do, and nor will another day or a midnight move. Undoing that dig takes back the fetch or the miss.
+  You keep a fetched card, and keep its points even if it's stolen later. Sunday's counts too, though
+  that card is then in no set. A fetch can cost you more in sets than it earns, so choose which to try.
+- **Keeping track.** A card shows its tag until its day's nightfall. From the dawn of its find, a list
+  gives its day and where it is. Once it's settled, the list says fetched, missed, stolen or tidied
+  away, whichever came first. The diary records a fetch or a miss at each tag's nightfall, even for a
+  card that had already gone. On a card's day, the prompt reminds you of it for as long as the digs
+  that are left could still fetch it.
+- **The week's end** gives the points for sets and for fetches apart, and each tag's fate. The ranks
+  start at 0, 40, 80, 130 and 180 points, and in a plain week at 0, 30, 60, 90 and 130. Best scores
+  are kept for each neighbor and kind of week.
 
 ## The rules that it keeps
 
