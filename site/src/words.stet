@@ -57,7 +57,7 @@ pub fn midnight_prompt(game: Game, lifted: Spot?) -> Text {
 pub fn describe_loot(loot: [Card]) -> Text {
   match loot {
     [] => "found nothing"
-    [first, second] if first == second => "stole two {first.label()}s"
+    [first, second] if first.label() == second.label() => "stole two {first.label()}s"
     else => "stole " + loot.map(card => "a {card.label()}").join(" and ")
   }
 }

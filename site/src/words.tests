@@ -1,4 +1,4 @@
-import ./rules/helpers { plain_week }
+import ./rules/helpers { plain_week, sock }
 import ./rules/week { deal }
 
 fn motive_after(bluffs: [Spot]) -> Text {
@@ -19,3 +19,5 @@ test "a raid with no hunch behind it is told as one" {
   expect game.play(:sleep)
   expect motive(game.nights[0]) == :no_hunch
 }
+
+expect describe_loot([sock, Card { ..sock, tag: :sunday }]) == "stole two socks"

@@ -1,10 +1,13 @@
 // The things that a dog finds.
+import ./week { Day }
 
 pub const cards_per_kind = 7
 
 pub type Kind = sock | bone | ball
 
-pub data Card { kind: Kind, is_golden: Bool = false }
+// A tag names the day on which your person wants the card back. No two tags in a week name the same
+// day, so a tag also tells its card from the others of its kind.
+pub data Card { kind: Kind, is_golden: Bool = false, tag: Day? = none }
 
 pub fn Card.label(self) -> Text {
   if @is_golden { "golden {@kind.name}" } else { @kind.name }

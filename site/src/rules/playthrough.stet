@@ -5,10 +5,16 @@ import ./game { Game, Move }
 import ./neighbor { Neighbor }
 import ./week { deal }
 
-pub data Playthrough is Json { seed: Int, neighbor: Neighbor, moves: List<Move> = [] }
+pub data Playthrough is Json {
+  seed: Int,
+  neighbor: Neighbor,
+  is_fetch: Bool = false,
+  moves: List<Move> = [],
+}
 
 pub fn Playthrough.replay(self) -> Game {
-  var game = Game(deal(@seed), @neighbor)
+  week = deal(@seed)
+  var game = Game(if @is_fetch { week.with_tags(@seed) } else { week }, @neighbor)
   for move in @moves { _ = game.play(move) }
   game
 }
@@ -20,7 +26,7 @@ pub fn Playthrough.can_undo(self) -> Bool { @moves.last() is some(:dig(_, _) | :
 
 pub fn Playthrough.undo(edit self) {
   claim @moves.count(move => move == :sleep) == old @moves.count(move => move == :sleep)
-  claim @seed == old @seed and @neighbor == old @neighbor
+  claim @seed == old @seed and @neighbor == old @neighbor and @is_fetch == old @is_fetch
   claim match (old @moves).last() {
     some(:sleep | :wake) | none => @moves == old @moves
     some(last) => @moves + [last] == old @moves

@@ -5,9 +5,11 @@ import ./helpers { allowed_moves }
 test "all week, undoing and reloading agree with keeping copies of the game" (
   seed: Int,
   neighbor: Neighbor,
+  is_fetch: Bool,
 ) {
-  var rng = random.new(seed), playthrough = Playthrough { seed, neighbor }
-  var game = Game(deal(seed), neighbor), copies = List<Game>()
+  var rng = random.new(seed), playthrough = Playthrough { seed, neighbor, is_fetch }
+  week = if is_fetch { deal(seed).with_tags(seed) } else { deal(seed) }
+  var game = Game(week, neighbor), copies = List<Game>()
   while rng.choice(allowed_moves(game)) is some(move) {
     if rng.below(4) == 0 {
       playthrough.undo()

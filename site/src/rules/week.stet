@@ -49,3 +49,44 @@ fn deal_yard(edit rng: random.Rng) -> Yard {
 }
 
 pub fn Week.gap_at(self, day: Day, hour: Hour) -> Gap { @patrols[Int(day)][Int(hour)] }
+
+// The days that are named by the tags on the first finds of Monday to Thursday.
+const schedules: [[Day; 4]; 16] = [
+  [:wednesday, :thursday, :friday, :saturday],
+  [:wednesday, :thursday, :friday, :sunday],
+  [:wednesday, :thursday, :saturday, :sunday],
+  [:wednesday, :thursday, :sunday, :saturday],
+  [:wednesday, :friday, :saturday, :sunday],
+  [:wednesday, :friday, :sunday, :saturday],
+  [:wednesday, :saturday, :friday, :sunday],
+  [:wednesday, :sunday, :friday, :saturday],
+  [:thursday, :friday, :saturday, :sunday],
+  [:thursday, :friday, :sunday, :saturday],
+  [:thursday, :saturday, :friday, :sunday],
+  [:thursday, :sunday, :friday, :saturday],
+  [:friday, :thursday, :saturday, :sunday],
+  [:friday, :thursday, :sunday, :saturday],
+  [:saturday, :thursday, :friday, :sunday],
+  [:sunday, :thursday, :friday, :saturday],
+]
+
+fn schedule_for(seed: Int) -> [Day; 4] {
+  // Each tag names a different day, at least two days after its find.
+  claim every found in 0..4 { Int(result[found]) >= found + 2 }
+  claim every found in 0..4 {
+    every earlier in 0..found { result[earlier] != result[found] }
+  }
+
+  schedules[seed.floor_mod(schedules.size)]
+}
+
+// Makes a fetch week of a plain one. It draws no random numbers, so the luck is the same in both.
+pub fn Week.with_tags(take self, seed: Int) -> Week {
+  for found, due in schedule_for(seed) { @finds[found][0].tag = due }
+  self
+}
+
+// The tagged cards that have been found by this day, in the order of their finding.
+pub fn Week.tagged_by(self, day: Day) -> List<Card> {
+  @finds[..Int(day) + 1].flat_map(finds => finds.filter(card => card.tag is not none))
+}
