@@ -7,6 +7,7 @@ import ./week { Day, Hour, Week }
 import ./yard { Gap, Spot }
 
 pub const moves_per_night = 2
+pub const points_per_fetch = 25
 
 pub type Dig = bury(slot: Int) | pretend | unearth
 pub type Move = dig(Spot, Dig) | carry(from: Spot, to: Spot) | sleep | wake
@@ -44,6 +45,7 @@ pub type Game {
   pub readonly clues: List<Clue> = [],
   pub readonly diary: List<Entry> = [],
   pub readonly nights: List<Night> = [],
+  pub readonly fetched: List<Card> = [],
 }
   // There's exactly one raid a night, for seven nights.
   claim @nights.size == Int(@day) + if @phase is :raided | :over { 1 } else { 0 }
@@ -57,6 +59,13 @@ pub type Game {
   }
   // The nights account for all that he has stolen.
   claim @stash.stolen == @nights.flat_map(night => night.loot)
+  // No tag is fetched before its nightfall, or twice.
+  claim every card in @fetched { card.tag is some(due) and has_fallen(due, @day, @phase) }
+  claim every due: Day { @fetched.count(card => card.tag == due) <= 1 }
+
+spec fn has_fallen(night: Day, today: Day, phase: Phase) -> Bool {
+  Int(night) < Int(today) or (night == today and phase is not :daylight(_))
+}
 
 spec fn digs_in(diary: [Entry]) -> Int { diary.count(entry => entry is :dug(_, _, _)) }
 
@@ -65,7 +74,7 @@ pub spec fn carries_in(diary: [Entry]) -> Int { diary.count(entry => entry is :c
 pub fn Game.new(week: Week, neighbor: Neighbor) -> Game {
   claim result.week == week and result.neighbor == neighbor
   claim result.day == :monday and result.phase == :daylight(:dawn)
-  claim result.clues.is_empty()
+  claim result.clues.is_empty() and result.fetched.is_empty()
   claim result.stash.mouth + result.stash.finds == week.finds[0]
   claim result.stash.stolen.is_empty() and result.stash.tidied.is_empty()
   claim every spot: Spot { result.stash.hole(spot).cards.is_empty() }
@@ -73,6 +82,15 @@ pub fn Game.new(week: Week, neighbor: Neighbor) -> Game {
   var stash = Stash()
   stash.add_finds(week.finds[0])
   Game { week, neighbor, stash }
+}
+
+pub fn Game.fetch_points(self) -> Int { points_per_fetch * @fetched.size }
+
+pub fn Game.points(self) -> Int {
+  // The score is the sets and the fetches, and nothing else.
+  claim result == @stash.points() + 25 * @fetched.size
+
+  @stash.points() + @fetch_points()
 }
 
 // Where the neighbor is peeking now. He doesn't at night.
@@ -159,6 +177,14 @@ pub fn Game.play(edit self, move: Move) -> Bool {
 
   claim if result and move == :sleep {
     @diary.is_empty() and @nights[..@nights.size - 1] == old @nights
+  }
+
+  // A card is fetched just if it's in your mouth after the last dig of the day that its tag names.
+  // No other move adds a fetch, and none takes one away.
+  claim if result and old @phase == :daylight(:dusk) and @stash.mouth.any(it => it.tag == @day) {
+    any card in @stash.mouth { card.tag == @day and @fetched == old @fetched + [card] }
+  } else {
+    @fetched == old @fetched
   }
 
   // No card is ever lost or copied, and new ones come only with the morning.
@@ -281,6 +307,7 @@ fn Game.dig(edit self, spot: Spot, dig: Dig) {
     @phase = :daylight(next)
   } else {
     @stash.tidy()
+    if @stash.mouth.first_where(card => card.tag == @day) is some(card) { @fetched.push(card) }
     @phase = :midnight(moves_per_night)
   }
 }

@@ -33,3 +33,41 @@ pub fn allowed_moves(game: Game) -> List<Move> {
 
   moves.filter(move => game.refusal(move) is none)
 }
+
+// Moves in short: "q3" and "w3" bury the left and right cards at the third hole, "p3" pretends and
+// "d3" digs up there, "31" is a midnight move to the first hole, "s" sleeps and "." wakes.
+pub fn moves_from(script: Str) -> List<Move> {
+  script.words().list().map(word => match word.bytes {
+    ['s'] => Move.sleep
+    ['.'] => Move.wake
+    ['q', at] => Move.dig(spot_at(at), :bury(0))
+    ['w', at] => Move.dig(spot_at(at), :bury(1))
+    ['p', at] => Move.dig(spot_at(at), :pretend)
+    ['d', at] => Move.dig(spot_at(at), :unearth)
+    [from, to] => Move.carry(spot_at(from), spot_at(to))
+    else => panic("that's no move")
+  })
+}
+
+fn spot_at(key: u8) -> Spot { Spot.all[Int(key - '1')] }
+
+// These are played in yard 7. Its tags are on Monday's bone for Wednesday, Tuesday's first sock for
+// Sunday, Wednesday's sock for Friday and Thursday's golden bone for Saturday.
+pub const idle_day = "p5 p5 p5 p5 s . "
+
+// Pepper steals the tagged bone on Monday night.
+pub const bone_stolen = "q3 q2 q2 p5 s . "
+
+// It's Wednesday's dusk against Pepper. Your mouth is empty, and the tagged bone is alone in Poppy.
+pub const bone_in_reach = "q1 q2 q5 p4 s . p3 q2 w2 q5 s . q5 q4 q4 "
+
+// Each day of a week against Baron that fetches all but the golden bone.
+pub const legendary_days: List<Text> = [
+  "w3 q1 q5 p4 32 s",
+  "w4 w2 q2 d1 s",
+  "w1 w4 w4 p1 12 s",
+  "q4 q1 w5 q4 14 21 s",
+  "q5 q3 d1 q1 23 12 s",
+  "w4 w5 w5 q2 31 32 s",
+  "w2 q3 d1 q5 35 s",
+]
