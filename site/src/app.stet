@@ -43,7 +43,7 @@ view TopBar() {
   <header class="top">
     <h1>"Bury It Again"</h1>
     <Calendar/>
-    <p class="score"><strong>"{session.game.stash.points()}"</strong>" points"</p>
+    <p class="score"><strong>"{session.game.points()}"</strong>" points"</p>
     <div class="tools">
       <button class="ghost" aria-label="How to play" on.click={@is_reading_help = true}>
         <Icon name={icons.book_open}/><span>"How to play"</span>

@@ -2,6 +2,7 @@
 import json
 import test_tabs { BrowserTab, TestColor, css, open_blank_tab, open_tab, wait }
 import ./rules/game { Move }
+import ./rules/helpers { moves_from }
 import ./rules/neighbor { Neighbor }
 import ./rules/playthrough { Playthrough }
 import ./rules/yard { Spot }
@@ -22,6 +23,29 @@ pub fn days_of_bluffing(days: Int, neighbor: Neighbor = :biscuit) -> Playthrough
   var playthrough = Playthrough { seed: 7, neighbor }
   for _ in 0..days { playthrough.moves.extend(day) }
   playthrough
+}
+
+// Yard 7 as a fetch week. rules/helpers.tests gives its tags, and says how scripts are written.
+pub fn fetch_week(script: Str, neighbor: Neighbor = :pepper) -> Playthrough {
+  Playthrough { seed: 7, neighbor, is_fetch: true, moves: moves_from(script) }
+}
+
+// Motion is reduced, so that a raid is over at once.
+pub fn open_fetch_yard(address: Str = "/?yard=7&dog=pepper&fetch=1") -> BrowserTab {
+  tab = open_tab(address)
+  tab.set_frame_rate(1)
+  tab.set_reduced_motion(true)
+  tab
+}
+
+pub fn play_by_keys(tab: BrowserTab, script: Str) {
+  for key in script.replace(" ", "").replace(".", "s").chars { tab.press("{key}") }
+}
+
+pub fn score(tab: BrowserTab) -> Int? { tab.texts(css(".score strong")).join("").to_int() }
+
+pub fn saved_week(tab: BrowserTab) -> Playthrough {
+  json.decode<Playthrough>(tab.stored(:local, "week") else panic("it was saved"))
 }
 
 pub fn open_with_save(saved: Playthrough, address: Str = "/") -> BrowserTab {

@@ -26,11 +26,8 @@ pub live is_week_set_aside =
 fn opening() -> Playthrough {
   seed = router.query("yard")?.to_int() else return @stored.found else fresh(:biscuit)
   neighbor = Neighbor.from_name(router.query("dog") else "") else :biscuit
-  if @stored.found is some(saved) and saved.seed == seed and saved.neighbor == neighbor {
-    return saved
-  }
-
-  Playthrough { seed, neighbor }
+  linked = Playthrough { seed, neighbor, is_fetch: router.query("fetch") == "1" }
+  if @stored.found is some(saved) and saved.restarted() == linked { saved } else { linked }
 }
 
 fn follow_save() {
@@ -45,8 +42,8 @@ pub fn catch_up() -> Bool {
   @current != known
 }
 
-pub fn fresh(neighbor: Neighbor) -> Playthrough {
-  Playthrough { seed: Random.below(1_000_000), neighbor }
+pub fn fresh(neighbor: Neighbor, is_fetch: Bool = false) -> Playthrough {
+  Playthrough { seed: Random.below(1_000_000), neighbor, is_fetch }
 }
 
 pub fn open(playthrough: Playthrough) {

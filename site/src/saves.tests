@@ -1,8 +1,9 @@
 import test_tabs { BrowserTab, css, open_blank_tab, open_tab, wait }
 import ./driver {
   careless_monday, days_of_bluffing, miss_save, open_with_save, open_yard, pick, pile, prompt,
-  sleep_through_raid,
+  sleep_through_raid, fetch_week, open_fetch_yard, play_by_keys, saved_week, score,
 }
+import ./rules/helpers { idle_day }
 
 with test_tabs
 
@@ -181,7 +182,7 @@ test "wherever a press would end a week that's under way, the page says so first
   (days, starts_over) = (each(0, 3, 7), each(false, true))
   saved = days_of_bluffing(days)
   tab = open_with_save(saved)
-  for address in ["/", "/?yard=7", "/?yard=8", "/?yard=7&dog=baron"] {
+  for address in ["/", "/?yard=7", "/?yard=8", "/?yard=7&dog=baron", "/?yard=7&fetch=1"] {
     tab.store(:local, "week", json.encode(saved))
     tab.visit(address)
     if starts_over { tab.click("New week") }
@@ -191,4 +192,49 @@ test "wherever a press would end a week that's under way, the page says so first
     expect was_warned == (days == 3 and kept.moves.size < saved.moves.size)
     expect not tab.has_text(css("main"), "ends the week")
   }
+}
+
+test "only fetch=1 in a link to a yard makes a fetch week" {
+  address = each("/?yard=7&fetch=1", "/?yard=7", "/?yard=7&fetch=0", "/?yard=7&fetch=true", "/")
+  tab = open_tab(address)
+  pick(tab, [:iris])
+  expect saved_week(tab).is_fetch == address.ends_with("fetch=1")
+}
+
+test "undo takes back a fetch, and a reload and another tab keep it" {
+  set_time_limit(120s)
+  tab = open_fetch_yard()
+  play_by_keys(tab, idle_day.repeat(2) + "p5 p5 p5")
+  expect score(tab) == 0
+  play_by_keys(tab, "p5")
+  expect score(tab) == 25
+  tab.click("Undo")
+  expect score(tab) == 0
+  other = open_tab("/")
+  play_by_keys(other, "p5")
+  expect score(other) == 25 and score(tab) == 25
+  tab.reload()
+  expect score(tab) == 25
+}
+
+test "a save from before fetch opens as a plain week, which a link to fetch sets aside" {
+  tab = open_blank_tab()
+  tab.store(:local, "week", `{"seed":7,"neighbor":"pepper","moves":[{"dig":["iris",{"bury":0}]}]}`)
+  tab.visit("/")
+  expect tab.texts(css(".turn h2")) == ["Monday morning dig 2 of 4"] and pile(tab, :iris) == "bone"
+  tab.visit("/?yard=7&dog=pepper&fetch=1")
+  expect tab.texts(css(".turn h2")) == ["Monday dawn dig 1 of 4"]
+  expect tab.is_visible("Your first dig here ends the week that you were playing.")
+  tab.click("Go back to it")
+  pick(tab, [:iris])
+  expect pile(tab, :iris) == "sock on bone" and not saved_week(tab).is_fetch
+}
+
+test "a link opens a saved fetch week only if it's of that kind too" {
+  tab = open_with_save(fetch_week(idle_day), address: "/?yard=7&dog=pepper&fetch=1")
+  expect tab.texts(css(".turn h2")) == ["Tuesday dawn dig 1 of 4"]
+  expect not tab.is_visible("Go back to it")
+  tab.visit("/?yard=7&dog=pepper")
+  expect tab.texts(css(".turn h2")) == ["Monday dawn dig 1 of 4"]
+  expect tab.is_visible("Go back to it")
 }

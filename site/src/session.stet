@@ -75,10 +75,10 @@ fn refuse(why: Refusal) { intend(Intent { ..@intent, refusal: why }) }
 pub fn play(move: Move) {
   if saves.catch_up() { return }
   if @latest.refusal(move) is some(why) { return refuse(why) }
-  points_before = @latest.stash.points()
+  points_before = @latest.points()
   animate(motion_of(move))
   saves.add(move)
-  sound.play(if @latest.stash.points() > points_before { :bigger_set } else { sound_of(move) })
+  sound.play(if @latest.points() > points_before { :bigger_set } else { sound_of(move) })
   if move == :sleep { sound_raid_result() }
   if @latest.phase == :over { saves.note_score(@latest.neighbor, @latest.stash.points()) }
 

@@ -19,6 +19,8 @@ pub fn Playthrough.replay(self) -> Game {
   game
 }
 
+pub fn Playthrough.restarted(self) -> Playthrough { Playthrough { ..self, moves: [] } }
+
 pub fn Playthrough.is_under_way(self) -> Bool { not @moves.is_empty() and @replay().phase != :over }
 
 // Nothing is learned between dawn and bedtime, so that much can be taken back. A raid can't.

@@ -1,3 +1,6 @@
+.kind { margin-top: 0.75rem; }
+.kind label { font-weight: 700; }
+
 .dogs { display: grid; gap: 0.5rem; margin-block: 0.75rem; }
 .rival { justify-content: start; height: auto; padding: 0.7rem; text-align: start; white-space: normal; }
 strong { margin-inline-end: 0.5rem; font-size: 1.05rem; }

@@ -2,16 +2,18 @@
 import browser
 import widgets/dialog
 import widgets/toasts
+import ../rules/game { points_per_fetch }
 import ../rules/neighbor { Neighbor }
-import ../rules/playthrough { Playthrough }
 import ../saves
 import ../session
 import ../words
 import ./sketch { Portrait }
 
 pub view NewWeek(on.close) {
+  var is_fetch = saves.current.is_fetch
+
   fn begin(neighbor: Neighbor) {
-    if session.begin(saves.fresh(neighbor)) { on.close() }
+    if session.begin(saves.fresh(neighbor, is_fetch: @is_fetch)) { on.close() }
   }
 
   <dialog.Dialog aria-label="New week" on.close={on.close()}>
@@ -19,6 +21,20 @@ pub view NewWeek(on.close) {
     if saves.current.is_under_way() or saves.is_week_set_aside {
       <p class="danger">"This ends the week that you're playing."</p>
     }
+    <div class="kind">
+      <label>
+        <input
+          type="checkbox"
+          role="switch"
+          aria-describedby="fetch-hint"
+          checked={edit @is_fetch}
+        />
+        "Play fetch"
+      </label>
+      <small id="fetch-hint" class="muted">
+        "Your person wants four tagged cards back, for {points_per_fetch} points each."
+      </small>
+    </div>
     <div class="dogs">
       for neighbor in Neighbor.all {
         <button class="rival" aria-label={neighbor.label} on.click={begin(neighbor)}>
@@ -50,15 +66,15 @@ pub view LinkWarning() {
 pub view Encores(on.new_week) {
   <div class="row">
     <button class="primary" on.click={on.new_week()}>"Play again"</button>
-    <button on.click={_ = session.begin(Playthrough { ..saves.current, moves: [] })}>
-      "Retry this yard"
-    </button>
+    <button on.click={_ = session.begin(saves.current.restarted())}>"Retry this yard"</button>
     <button on.click={await copy_link()}>"Share it"</button>
   </div>
 }
 
 fn copy_link() {
-  link = "{window.location.origin}/?yard={saves.current.seed}&dog={saves.current.neighbor.name}"
+  week = saves.current
+  kind = if week.is_fetch { "&fetch=1" } else { "" }
+  link = "{window.location.origin}/?yard={week.seed}&dog={week.neighbor.name}{kind}"
   if await Clipboard.write(link) {
     toasts.show("Link copied. A friend will get the same yard and the same finds.", kind: :success)
   } else {
