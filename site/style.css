@@ -7,6 +7,7 @@
   --font-sans: ui-rounded, "Trebuchet MS", "Liberation Sans", sans-serif;
   --font-heading: "Cooper Black", Georgia, "DejaVu Serif", serif;
   --paper: light-dark(#fffaf0, #2c231d);
+  --tag: #5a2ea6;
 }
 
 html, body { background: light-dark(#f7ead2, #1c1612); }

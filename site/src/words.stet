@@ -1,5 +1,6 @@
 // What the page says about a game.
 import ./rules/cards { Card }
+import ./rules/fetch { shown_tag }
 import ./rules/game { Dig, Entry, Game, Night, Refusal }
 import ./rules/neighbor { Neighbor }
 import ./rules/yard { Spot }
@@ -14,6 +15,14 @@ pub table excuse(refusal: Refusal) -> Str {
   :too_tired    => "You're too tired to move any more tonight."
 }
 
+fn name_card(game: Game, card: Card) -> Text {
+  if shown_tag(game, card) is some(due) {
+    "{card.label()} tagged {due.label}"
+  } else {
+    card.label()
+  }
+}
+
 pub fn dig_prompt(game: Game, dig: Dig) -> Text {
   is_last_chance = game.phase == :daylight(:dusk) and not game.stash.finds.is_empty()
   instruction(game, dig) + if is_last_chance { " Finds still waiting will be lost." } else { "" }
@@ -21,15 +30,15 @@ pub fn dig_prompt(game: Game, dig: Dig) -> Text {
 
 fn instruction(game: Game, dig: Dig) -> Text {
   match dig {
-    :bury(slot) => "Pick a hole to bury the {game.stash.mouth[slot].label()}."
+    :bury(slot) => "Pick a hole to bury the {name_card(game, game.stash.mouth[slot])}."
     :pretend => "Pick a hole to pretend at. Let him see you!"
     :unearth => "Pick a hole to dig up its top card."
   }
 }
 
-pub fn describe_pile(pile: [Card]) -> Text {
+pub fn describe_pile(game: Game, pile: [Card]) -> Text {
   if pile.is_empty() { return "empty" }
-  pile.reversed().map(card => card.label()).join(" on ")
+  pile.reversed().map(card => name_card(game, card)).join(" on ")
 }
 
 pub fn sight(is_watched: Bool) -> Str {
@@ -38,12 +47,13 @@ pub fn sight(is_watched: Bool) -> Str {
 
 // What a screen reader says for a hole.
 pub fn describe_hole(game: Game, spot: Spot) -> Text {
-  "{spot.label}, {sight(game.is_watched(spot))}: {describe_pile(game.stash.hole(spot).cards)}"
+  pile = describe_pile(game, game.stash.hole(spot).cards)
+  "{spot.label}, {sight(game.is_watched(spot))}: {pile}"
 }
 
 pub fn midnight_prompt(game: Game, lifted: Spot?) -> Text {
   if lifted is some(from) and game.stash.hole(from).cards.last() is some(card) {
-    return "Where should the {card.label()} go? Pick {from.label} again to put it back."
+    return "Where should the {name_card(game, card)} go? Pick {from.label} again to put it back."
   }
 
   if game.phase == :midnight(0) { return "That's all for tonight. Did you fool him?" }

@@ -20,7 +20,7 @@ pub fn draw_truth(brush: Brush, comparison: Comparison, neighbor: Neighbor) {
     garden.draw_lawn(brush, layout)
     soil.draw(brush, layout)
     for spot in Spot.all {
-      soil.draw_pile(brush, layout, spot, comparison.holes[Int(spot)].cards)
+      soil.draw_pile(brush, layout, spot, comparison.holes[Int(spot)].cards, _ => none)
     }
 
     if comparison.target is some(spot) {

@@ -1,4 +1,5 @@
 // Paints a frame, from back to front.
+import ../rules/fetch { shown_tag }
 import ../rules/game { Game }
 import ../rules/neighbor { Neighbor }
 import ../rules/yard { Gap, Spot }
@@ -24,12 +25,15 @@ pub fn draw(brush: Brush, layout: Layout, game: Game, frame: Frame, seconds: F64
   draw_dogs(brush, layout, game.neighbor, frame, seconds, pose => pose.y < prop_row)
   for prop in game.week.yard.props { garden.draw_prop(brush, layout, prop) }
   sky.draw_night(brush, layout, frame.hour, seconds)
-  for spot in Spot.all { soil.draw_pile(brush, layout, spot, frame.piles[Int(spot)]) }
+  for spot in Spot.all {
+    soil.draw_pile(brush, layout, spot, frame.piles[Int(spot)], card => shown_tag(game, card))
+  }
+
   for loose in frame.loose {
     brush.at(
       layout.x(loose.spot.x),
       loose.y,
-      () => treasure.draw_card(brush, loose.card, layout.card_width()),
+      () => treasure.draw_card(brush, loose.card, layout.card_width(), shown_tag(game, loose.card)),
     )
   }
 

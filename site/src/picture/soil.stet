@@ -3,6 +3,7 @@ import math { tau }
 import ../rules/cards { Card }
 import ../rules/hole { depth }
 import ../rules/scoring { Run, sets_in }
+import ../rules/week { Day }
 import ../rules/yard { Spot }
 import ./brush { Brush, ink }
 import ./layout { Layout, card_pitch, card_y, ground, height, scatter, shaft_bottom }
@@ -71,7 +72,7 @@ fn draw_petals(brush: Brush, count: Int, width: F64, color: Str, heart: Str) {
   brush.dot(heart, 0.0, -28.0, 3.0)
 }
 
-pub fn draw_pile(brush: Brush, layout: Layout, spot: Spot, pile: [Card]) {
+pub fn draw_pile(brush: Brush, layout: Layout, spot: Spot, pile: [Card], tag_on: fn(Card) -> Day?) {
   (x, width, sets) = (layout.x(spot.x), layout.card_width(), sets_in(pile))
   for set in sets {
     brush.box(
@@ -85,7 +86,7 @@ pub fn draw_pile(brush: Brush, layout: Layout, spot: Spot, pile: [Card]) {
   }
 
   for level, card in pile {
-    brush.at(x, card_y(level), () => treasure.draw_card(brush, card, width))
+    brush.at(x, card_y(level), () => treasure.draw_card(brush, card, width, tag_on(card)))
   }
 
   for set in sets {

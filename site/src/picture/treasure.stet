@@ -1,5 +1,6 @@
 // Socks, bones and balls, by themselves and on cards. Each is drawn around the origin.
 import ../rules/cards { Card, Kind }
+import ../rules/week { Day }
 import ./brush { Brush, ink }
 
 table paper(kind: Kind) -> Str {
@@ -34,8 +35,10 @@ pub fn draw_thing(brush: Brush, card: Card) {
   brush.line(ink, 1.6, outline)
 }
 
-// A buried card lies on its side.
-pub fn draw_card(brush: Brush, card: Card, width: F64) {
+const tag_width = 58.0
+
+// A buried card lies on its side. Its tag hangs off the left, clear of a set's points.
+pub fn draw_card(brush: Brush, card: Card, width: F64, tag: Day?) {
   left = -width / 2.0
   brush.box("#00000055", left, -15.0, width, 35.0, radius: 7.0)
   brush.box(
@@ -55,12 +58,20 @@ pub fn draw_card(brush: Brush, card: Card, width: F64) {
     35.0 - 2.0 * rim,
     radius: 5.0,
   )
-  brush.at(0.0, -0.5, () => draw_thing(brush, card))
   for x in [width * -0.34, width * 0.34] {
     if card.is_golden {
       brush.shape("#d98a00", "M{x} -9 q1 7 8 8 q-7 1 -8 8 q-1 -7 -8 -8 q7 -1 8 -8")
     } else {
       brush.dot("#ffffffb0", x, -0.5, 3.0)
     }
+  }
+
+  tag_left = left - 14.0
+  thing_x = if tag is none { 0.0 } else { max(tag_left + tag_width + 17.0, 0.0) }
+  brush.at(thing_x, -0.5, () => draw_thing(brush, card))
+  if tag is some(due) {
+    brush.box("#ffffff", tag_left - 1.5, -16.0, tag_width + 3.0, 31.0, radius: 8.0)
+    brush.box("#5a2ea6", tag_left, -14.5, tag_width, 28.0, radius: 7.0)
+    brush.write("#ffffff", 24.0, tag_left + tag_width / 2.0, 1.0, due.short_label())
   }
 }

@@ -23,6 +23,8 @@ pub table Hour | label: Str {
   dusk         | "Dusk"
 }
 
+pub fn Day.short_label(self) -> Text { @label.first_bytes(3) }
+
 pub fn Day.next(self) -> Day? { Day.all.get(Int(self) + 1) }
 
 pub fn Hour.next(self) -> Hour? { Hour.all.get(Int(self) + 1) }

@@ -11,7 +11,7 @@ pub view Calendar() {
         class.safe={lost == 0}
         class.robbed={(lost else 0) > 0}
       >
-        {day.label.first_bytes(3)}
+        {day.short_label()}
         if lost is some(count) {
           if count == 0 { " ✓" } else { " −{count}" }
         }

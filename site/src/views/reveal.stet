@@ -24,7 +24,7 @@ pub view Reveal(game: Game, children: view()) {
       on.select={@chapter = value}
     >
       view label(tab) {
-        if tab is :night(day) { {day.label.first_bytes(3)} } else { "End" }
+        if tab is :night(day) { {day.short_label()} } else { "End" }
       }
     </tabs.Tabs>
     <tabs.Panel id="nights">
@@ -84,7 +84,7 @@ view Picture(game: Game, chapter: Chapter, side: Side) {
           "{spot.label} "
           match side {
             :mental => <strong>{words.fraction(@comparison.map.at(spot).quarters)}</strong>
-            :truth => <strong title={words.describe_pile(pile)}>"{pile.size}"</strong>
+            :truth => <strong title={words.describe_pile(game, pile)}>"{pile.size}"</strong>
           }
         </li>
       }

@@ -1,5 +1,9 @@
 import test_tabs { BrowserTab, TestColor, css, wait }
-import ../driver { drawn_pile, open_yard, pick, pixel, sleep_through_raid }
+import ../driver {
+  drawn_pile, fetch_week, open_with_save, open_yard, pick, pile, pixel, play_by_keys,
+  sleep_through_raid,
+}
+import ../rules/helpers { bone_in_reach }
 import ../rules/yard { Gap, Spot }
 
 with test_tabs
@@ -94,4 +98,24 @@ test "he's drawn the same through a pretence, a burial and a digging up" {
   expect is_startled == is_watched
   expect film_him(tab, "ball", spot) == bluff
   expect film_him(tab, "Dig up", spot) == bluff
+}
+
+// Each card that's drawn with a tag, by its hole and its level. The point is above the lettering.
+fn drawn_tags(tab: BrowserTab) -> List<(Spot, Int)> {
+  wait(3s)
+  cards = Spot.all.flat_map(spot => [0, 1, 2].map(level => (spot, level)))
+  cards.filter(((spot, level)) => {
+    color = pixel(tab, "#yard", F64(spot.x) - 4.0, 648.0 - 39.0 * F64(level))
+    (color.r, color.g, color.b) == (0x5a, 0x2e, 0xa6)
+  })
+}
+
+test "a buried card's tag is drawn and spoken until its nightfall" {
+  set_time_limit(120s)
+  tab = open_with_save(fetch_week(bone_in_reach))
+  expect drawn_tags(tab) == [(Spot.poppy, 0), (Spot.daisy, 1), (Spot.iris, 2)]
+  expect pile(tab, :poppy) == "bone tagged Wednesday"
+  expect pile(tab, :daisy) == "sock on sock tagged Sunday on sock"
+  play_by_keys(tab, "p1")
+  expect drawn_tags(tab) == [(Spot.daisy, 1), (Spot.iris, 2)] and pile(tab, :poppy) == "bone"
 }

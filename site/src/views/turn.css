@@ -39,6 +39,22 @@ h2 small { font: 0.8rem var(--font-sans); white-space: nowrap; }
 .find :global(.thing) { width: 2.1rem; }
 .golden { border-color: #ffb400; }
 
+.face, .find { position: relative; }
+
+.tag {
+  position: absolute;
+  top: -0.45rem;
+  left: -0.5rem;
+  padding: 0 0.3rem;
+  border: 1px solid #fff;
+  border-radius: 0.35rem;
+  background: var(--tag);
+  color: #fff;
+  font-size: 0.8rem;
+  font-weight: 700;
+  line-height: 1.3;
+}
+
 .choices { display: flex; gap: 0.5rem; margin-top: auto; }
 .choices button { flex: 1; min-height: 2.75rem; padding-inline: 0.5rem; }
 .choices .undo { flex: 0 0 2.75rem; }

@@ -1,6 +1,7 @@
 // The panel that says what to do now, with the cards in your mouth.
 import icons { Icon }
 import ../rules/cards { Card }
+import ../rules/fetch { shown_tag }
 import ../rules/game { Dig }
 import ../rules/stash { mouth_size }
 import ../rules/week { Hour }
@@ -86,11 +87,18 @@ view Undo() {
 view Face(held: Card?) {
   if held is some(card) {
     <div class="face {card.kind.name}" class.golden={card.is_golden}>
-      <Thing card={card}/>{card.label()}
+      <Thing card={card}/>{card.label()}<Tag card={card}/>
     </div>
   } else {
     <div class="face vacant"></div>
   }
+}
+
+view Tag(card: Card) {
+  due = shown_tag(session.game, card) else return
+
+  <span class="tag" aria-hidden="true">{due.short_label()}</span>
+  <span class="sr-only">" tagged {due.label}"</span>
 }
 
 view Prompt(text: Str) {
@@ -111,7 +119,7 @@ view Mouth() {
         held = session.mouth.get(slot)
         if session.game.phase is :daylight(_) and held is some(card) {
           <Tool dig={:bury(slot)} class="face {card.kind.name}" class.golden={card.is_golden}>
-            <Thing card={card}/>{card.label()}
+            <Thing card={card}/>{card.label()}<Tag card={card}/>
           </Tool>
         } else {
           <Face held={held}/>
@@ -123,7 +131,7 @@ view Mouth() {
         <h3>"Up next"</h3>
         for i, card in session.game.stash.finds key i {
           <div class="find {card.kind.name}" class.golden={card.is_golden}>
-            <Thing card={card}/><span class="sr-only">{card.label()}</span>
+            <Thing card={card}/><span class="sr-only">{card.label()}</span><Tag card={card}/>
           </div>
         }
       </div>

@@ -1,5 +1,8 @@
 import test_tabs { css }
-import ../driver { open_yard, pick, pile, prompt }
+import ../driver {
+  fetch_week, open_fetch_yard, open_with_save, open_yard, pick, pile, play_by_keys, prompt,
+}
+import ../rules/helpers { bone_stolen, idle_day }
 
 with test_tabs
 
@@ -48,4 +51,25 @@ test "the last dig warns of a find that's about to be tidied away" {
   pick(tab, [:iris])
   expect tab.count(css(".find")) == 0 and tab.texts(css(".face")) == ["bone", "sock"]
   expect prompt(tab) == "With your mouth full, you can't move anything tonight."
+}
+
+test "a tag can be read on a card that's held, lifted or waiting" {
+  set_time_limit(120s)
+  tab = open_fetch_yard()
+  expect tab.texts(css(".mouth .tag")) == ["Wed"]
+  expect tab.name_of(css(".mouth .bone")) == "bone tagged Wednesday"
+  expect prompt(tab) == "Pick a hole to bury the bone tagged Wednesday."
+  play_by_keys(tab, "q1 q2 p5 p4")
+  expect tab.texts(css(".tag")) == []
+  pick(tab, [:poppy])
+  expect tab.texts(css(".mouth .bone .tag")) == ["Wed"]
+  play_by_keys(tab, "1 s . p4 p4 p4 p4 s .")
+  expect tab.texts(css(".mouth .tag")) == ["Sun"] and tab.texts(css(".find .tag")) == ["Fri"]
+}
+
+test "a card in your mouth loses its tag at its own nightfall, and no other" {
+  tab = open_with_save(fetch_week(bone_stolen + idle_day.repeat(5) + "p5 p5 p5"))
+  expect tab.texts(css(".mouth .tag")) == ["Sun"]
+  play_by_keys(tab, "p5")
+  expect tab.texts(css(".face")) == ["sock", "bone"]
 }
