@@ -11,6 +11,7 @@ import ./views/new_week { Encores, LinkWarning, NewWeek }
 import ./views/reveal { Reveal }
 import ./views/sketch { Portrait }
 import ./views/stage { Stage }
+import ./views/tags { Tags }
 import ./views/turn { Turn }
 import ./words
 
@@ -30,7 +31,7 @@ view Page() {
     } else {
       <div class="table">
         <Stage/>
-        <aside><Turn/><Rival/><Diary/></aside>
+        <aside><Turn/><Tags game={session.game} lifted={session.lifted}/><Rival/><Diary/></aside>
       </div>
     }
     if @is_choosing_week { <NewWeek on.close={@is_choosing_week = false}/> }

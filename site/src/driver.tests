@@ -42,6 +42,8 @@ pub fn play_by_keys(tab: BrowserTab, script: Str) {
   for key in script.replace(" ", "").replace(".", "s").chars { tab.press("{key}") }
 }
 
+pub fn tag_list(tab: BrowserTab) -> List<Text> { tab.texts(css(".tags li")) }
+
 pub fn score(tab: BrowserTab) -> Int? { tab.texts(css(".score strong")).join("").to_int() }
 
 pub fn saved_week(tab: BrowserTab) -> Playthrough {

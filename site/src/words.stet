@@ -1,6 +1,6 @@
 // What the page says about a game.
 import ./rules/cards { Card }
-import ./rules/fetch { shown_tag }
+import ./rules/fetch { Fate, shown_tag, standing }
 import ./rules/game { Dig, Entry, Game, Night, Refusal }
 import ./rules/neighbor { Neighbor }
 import ./rules/yard { Spot }
@@ -49,6 +49,29 @@ pub fn sight(is_watched: Bool) -> Str {
 pub fn describe_hole(game: Game, spot: Spot) -> Text {
   pile = describe_pile(game, game.stash.hole(spot).cards)
   "{spot.label}, {sight(game.is_watched(spot))}: {pile}"
+}
+
+table describe_fate(outcome: Fate) -> Str {
+  :fetched => "fetched"
+  :missed  => "missed"
+  :stolen  => "stolen"
+  :tidied  => "tidied away"
+}
+
+// A lifted card is told of as the picture shows it, out of its hole.
+pub fn whereabouts(game: Game, card: Card, lifted: Spot?) -> Text {
+  match standing(game, card) {
+    :waiting => "waiting"
+    :in_mouth => "in your mouth"
+    :buried(spot, 0) if lifted == spot => "lifted from {spot.label}"
+    :buried(spot, under) => describe_depth(spot, if lifted == spot { under - 1 } else { under })
+    :settled(outcome) => describe_fate(outcome)
+  }
+}
+
+fn describe_depth(spot: Spot, under: Int) -> Text {
+  if under == 0 { return "in {spot.label}, on top" }
+  "in {spot.label}, under {under.with_noun("card", "cards")}"
 }
 
 pub fn midnight_prompt(game: Game, lifted: Spot?) -> Text {

@@ -92,3 +92,5 @@ pub fn Week.with_tags(take self, seed: Int) -> Week {
 pub fn Week.tagged_by(self, day: Day) -> List<Card> {
   @finds[..Int(day) + 1].flat_map(finds => finds.filter(card => card.tag is not none))
 }
+
+pub fn Week.is_fetch(self) -> Bool { not @tagged_by(:sunday).is_empty() }

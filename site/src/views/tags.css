@@ -1,0 +1,16 @@
+.tags { font-size: 0.85rem; }
+ul { display: grid; grid-template-columns: repeat(auto-fill, minmax(15rem, 1fr)); gap: 0.25rem 0.5rem; margin: 0.3rem 0 0; padding: 0; list-style: none; }
+li { display: flex; align-items: baseline; gap: 0.5rem; margin: 0; line-height: 1.3; }
+
+.due {
+  flex: 0 0 5.25rem;
+  border-radius: 0.35rem;
+  background: var(--tag);
+  color: #fff;
+  font-size: 0.8rem;
+  font-weight: 700;
+  text-align: center;
+}
+
+.settled .due { background: var(--muted); color: var(--muted-foreground); }
+.fetched .due { background: #d3eeb0; color: #26501c; }

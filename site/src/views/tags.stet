@@ -1,0 +1,25 @@
+// The tagged cards that have been found so far, and how each one stands.
+import ../rules/fetch { fate }
+import ../rules/game { Game }
+import ../rules/yard { Spot }
+import ../words
+
+pub view Tags(game: Game, lifted: Spot? = none) {
+  if game.week.is_fetch() {
+    <section class="panel tags" aria-label="To fetch">
+      <h3>"To fetch"</h3>
+      <ul>
+        for i, card in game.week.tagged_by(game.day) key i {
+          due = card.tag else continue
+          <li
+            class.settled={fate(game, card) is not none}
+            class.fetched={fate(game, card) == :fetched}
+          >
+            <span class="due">{due.label}</span>
+            <span>" " <b>{card.label()}</b> ": {words.whereabouts(game, card, lifted)}"</span>
+          </li>
+        }
+      </ul>
+    </section>
+  }
+}
