@@ -1,8 +1,9 @@
 // What the page says about a game.
 import ./rules/cards { Card }
-import ./rules/fetch { Fate, shown_tag, standing }
-import ./rules/game { Dig, Entry, Game, Night, Refusal }
+import ./rules/fetch { Fate, fate, is_past_nightfall, shown_tag, standing, within_reach }
+import ./rules/game { Dig, Entry, Game, Night, Refusal, points_per_fetch }
 import ./rules/neighbor { Neighbor }
+import ./rules/week { Day }
 import ./rules/yard { Spot }
 
 pub table excuse(refusal: Refusal) -> Str {
@@ -72,6 +73,21 @@ pub fn whereabouts(game: Game, card: Card, lifted: Spot?) -> Text {
 fn describe_depth(spot: Spot, under: Int) -> Text {
   if under == 0 { return "in {spot.label}, on top" }
   "in {spot.label}, under {under.with_noun("card", "cards")}"
+}
+
+pub fn reminder(game: Game) -> Text? {
+  "Fetch! Have the {name_card(game, try within_reach(game))} in your mouth at nightfall."
+}
+
+// The fetch or the miss, if this day had one.
+pub fn describe_nightfall(game: Game, day: Day) -> Text? {
+  if not is_past_nightfall(game, day) { return none }
+  card = try game.week.wanted_on(day)
+  match try fate(game, card) {
+    :fetched => "Fetched the {card.label()}, for {points_per_fetch} points."
+    :missed => "Missed the {card.label()}."
+    gone => "Missed the {card.label()}, which was {describe_fate(gone)}."
+  }
 }
 
 pub fn midnight_prompt(game: Game, lifted: Spot?) -> Text {

@@ -1,7 +1,8 @@
 // How each tag stands. Nothing here changes a game.
 import ./cards { Card }
 import ./game { Game }
-import ./week { Day }
+import ./stash { mouth_size }
+import ./week { Day, Hour }
 import ./yard { Spot }
 
 pub type Fate = fetched | missed | stolen | tidied
@@ -38,4 +39,21 @@ pub fn standing(game: Game, card: Card) -> Standing {
   }
 
   :waiting
+}
+
+// Today's card, if the digs that are left can still end with it in your mouth.
+pub fn within_reach(game: Game) -> Card? {
+  :daylight(hour) = game.phase else return none
+  card = try game.week.wanted_on(game.day)
+  match standing(game, card) {
+    :waiting | :in_mouth => card
+    :buried(_, under) => {
+      // Each card down to it is dug up, and all that won't fit in your mouth have to be buried. The
+      // deck is too small to fill the other holes.
+      lifts = under + 1
+      burials = max(game.stash.mouth.size + game.stash.finds.size + lifts - mouth_size, 0)
+      if lifts + burials <= Hour.all.size - Int(hour) { card } else { none }
+    }
+    :settled(_) => none
+  }
 }

@@ -4,6 +4,7 @@ import ./helpers {
   allowed_moves, bone, bone_in_reach, bone_stolen, idle_day, legendary_days, moves_from, play_all,
 }
 import ./neighbor { Neighbor }
+import ./secrecy { after }
 import ./week { deal }
 
 fn yard_seven(script: Str, neighbor: Neighbor = :pepper) -> Game {
@@ -82,6 +83,29 @@ test "a whole week meets the same raids with fetch or without" {
   for week in [game, plain] {
     expect week.nights.map(night => night.target)
       == [:tulip, :poppy, :poppy, :clover, :poppy, :clover, :poppy]
+  }
+}
+
+// Tries every way to spend the rest of the day, but for pretending at more than one hole.
+fn can_be_fetched(game: Game) -> Bool {
+  if game.phase is not :daylight(_) { return game.fetched.any(card => card.tag == game.day) }
+  allowed_moves(game)
+    .filter(move => move is not :dig(_, :pretend) or move == :dig(:iris, :pretend))
+    .any(move => can_be_fetched(after(game, move)))
+}
+
+test "a card is within reach just when some way of digging would fetch it" {
+  set_time_limit(120s)
+  seed = each(0..24)
+  var rng = random.new(seed), game = Game(deal(seed).with_tags(seed), :pepper)
+  while rng.choice(allowed_moves(game)) is some(move) {
+    if game.phase is :daylight(_) and game.week.wanted_on(game.day) is not none {
+      expect (within_reach(game) is not none) == can_be_fetched(game)
+    } else {
+      expect within_reach(game) is none
+    }
+
+    expect game.play(move)
   }
 }
 

@@ -94,3 +94,7 @@ pub fn Week.tagged_by(self, day: Day) -> List<Card> {
 }
 
 pub fn Week.is_fetch(self) -> Bool { not @tagged_by(:sunday).is_empty() }
+
+pub fn Week.wanted_on(self, day: Day) -> Card? {
+  @tagged_by(day).first_where(card => card.tag == day)
+}

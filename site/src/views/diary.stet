@@ -1,6 +1,7 @@
 // What you did each day, and whether he saw it. That's enough to work out what he'll do.
 import icons { Icon }
-import ../rules/game { Entry }
+import ../rules/game { Entry, Game }
+import ../rules/week { Day, Hour }
 import ../session
 import ../words
 import ./help { Primer }
@@ -15,11 +16,11 @@ pub view Diary() {
       if game.diary.is_empty() {
         <p class="muted">"No digs yet."</p>
       }
-      <Entries entries={game.diary}/>
+      <Entries game={game} day={game.day} entries={game.diary}/>
     }
     for night in game.nights.reversed() key night.day.name {
       <h3>{night.day.label}</h3>
-      <Entries entries={night.diary}/>
+      <Entries game={game} day={night.day} entries={night.diary}/>
       <p class={if night.loot.is_empty() { "success" } else { "danger" }}>
         {words.describe_raid(game.neighbor, night)}
       </p>
@@ -27,13 +28,16 @@ pub view Diary() {
   </section>
 }
 
-pub view Entries(entries: [Entry]) {
+pub view Entries(game: Game, day: Day, entries: [Entry]) {
   <ul>
     for i, entry in entries key i {
       <li>
         "{words.describe_entry(entry)} "
         if entry is :dug(_, _, true) { <span class="seen"><Icon name={icons.eye}/>"seen"</span> }
       </li>
+      if i == Int(Hour.dusk) and words.describe_nightfall(game, day) is some(news) {
+        <li><b>{news}</b></li>
+      }
     }
   </ul>
 }

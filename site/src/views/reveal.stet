@@ -96,7 +96,7 @@ view Story(game: Game, chapter: Chapter) {
   <div class="story">
     if chapter is :night(day) and game.nights.get(Int(day)) is some(night) {
       <p>"{words.describe_raid(game.neighbor, night)} {words.motive(night).story}"</p>
-      <Entries entries={night.diary}/>
+      <Entries game={game} day={day} entries={night.diary}/>
     } else {
       <p>"This is how the week ended. Pick a night to see both maps just before his raid."</p>
     }

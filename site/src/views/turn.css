@@ -2,6 +2,7 @@
 h2 { display: flex; justify-content: space-between; align-items: baseline; gap: 0.5rem; }
 h2 small { font: 0.8rem var(--font-sans); white-space: nowrap; }
 [role="status"] { min-height: 2.6em; line-height: 1.3; }
+[role="status"] b { color: light-dark(var(--tag), #cdb4ff); }
 
 .cards { display: flex; justify-content: space-between; align-items: start; }
 .mouth { display: grid; grid-template-columns: 1fr 1fr; gap: 0.6rem; }

@@ -25,7 +25,7 @@ view Daylight(hour: Hour) {
   <h2>
     "{session.game.day.label} {hour.name} " <small>"dig {Int(hour) + 1} of {Hour.all.size}"</small>
   </h2>
-  <Prompt text={words.dig_prompt(session.game, session.tool)}/>
+  <Prompt text={words.dig_prompt(session.game, session.tool)} note={words.reminder(session.game)}/>
   <Mouth/>
   <div class="choices">
     <Tool dig={:pretend}><Icon name={icons.venetian_mask}/>"Pretend"</Tool>
@@ -36,7 +36,10 @@ view Daylight(hour: Hour) {
 
 view Midnight(moves_left: Int) {
   <h2>"Midnight " <small>"{moves_left.with_noun("move", "moves")} left"</small></h2>
-  <Prompt text={words.midnight_prompt(session.game, session.lifted)}/>
+  <Prompt
+    text={words.midnight_prompt(session.game, session.lifted)}
+    note={words.describe_nightfall(session.game, session.game.day)}
+  />
   <Mouth/>
   <div class="choices">
     <button class="primary" on.click={session.play(:sleep)}>
@@ -101,8 +104,9 @@ view Tag(card: Card) {
   <span class="sr-only">" tagged {due.label}"</span>
 }
 
-view Prompt(text: Str) {
+view Prompt(text: Str, note: Text? = none) {
   <p role="status" class.danger={session.refusal is not none}>
+    if note is some(news) { <b>"{news} "</b> }
     if session.refusal is some(refusal) { {words.excuse(refusal)} } else { {text} }
   </p>
 }

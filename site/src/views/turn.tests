@@ -2,7 +2,7 @@ import test_tabs { css }
 import ../driver {
   fetch_week, open_fetch_yard, open_with_save, open_yard, pick, pile, play_by_keys, prompt,
 }
-import ../rules/helpers { bone_stolen, idle_day }
+import ../rules/helpers { bone_in_reach, bone_stolen, idle_day }
 
 with test_tabs
 
@@ -72,4 +72,28 @@ test "a card in your mouth loses its tag at its own nightfall, and no other" {
   expect tab.texts(css(".mouth .tag")) == ["Sun"]
   play_by_keys(tab, "p5")
   expect tab.texts(css(".face")) == ["sock", "bone"]
+}
+
+test "the prompt reminds you of today's card while it's in reach, even through a refusal" {
+  tab = open_with_save(fetch_week("q1 q2 q5 p4 s . p3 q2 w2 q5 s ."))
+  reminder = "Fetch! Have the bone tagged Wednesday in your mouth at nightfall."
+  expect prompt(tab) == "{reminder} Pick a hole to bury the sock tagged Friday."
+  play_by_keys(tab, "d1")
+  expect prompt(tab) == "{reminder} Your mouth is full. It only holds two cards."
+
+  // It takes two burials to make room, and a dig to get the bone. So one dig is spare, but not two.
+  play_by_keys(tab, "p3")
+  expect prompt(tab).starts_with(reminder)
+  play_by_keys(tab, "p3")
+  expect prompt(tab) == "Pick a hole to pretend at. Let him see you!"
+}
+
+test "there's no reminder before a card's day, or of a card that has been stolen" {
+  tab = open_with_save(fetch_week(each(idle_day, bone_stolen + idle_day)))
+  expect prompt(tab).starts_with("Pick a hole")
+}
+
+test "midnight's prompt tells of the fetch" {
+  tab = open_with_save(fetch_week(bone_in_reach + "d1"))
+  expect prompt(tab).starts_with("Fetched the bone, for 25 points. He can't see you now.")
 }
