@@ -1,6 +1,6 @@
 // What the yard looks like at one instant, as plain values.
 import ../rules/cards { Card }
-import ../rules/game { Game }
+import ../rules/game { Game, moves_per_night }
 import ../rules/yard { Gap, Spot }
 import ./dogs { Pose }
 import ./layout { Layout, ground, prop_row }
@@ -21,6 +21,7 @@ pub data Frame {
   is_noticed: Bool = false,
   thief: Pose? = none,
   remark: Text = "",
+  is_praised: Bool = false,
 }
 
 // The yard between two moves. A card that's lifted shows in your mouth, and not in its hole.
@@ -40,6 +41,11 @@ pub fn at_rest(layout: Layout, game: Game, lifted: Spot?) -> Frame {
   if lifted is some(spot) and frame.piles[Int(spot)].pop() is some(card) {
     frame.dog = Pose { ..beside(layout, spot), carrying: game.stash.mouth + [card] }
   }
+
+  // The praise for a fetch lasts until you get on with the night, so it shows with no motion too.
+  frame.is_praised = game.phase == :midnight(moves_per_night)
+    and lifted is none
+    and game.fetched.last()?.tag == game.day
 
   if game.phase == :raided and game.nights.last() is some(night) {
     frame.dog.gait = :sleeping

@@ -1,4 +1,5 @@
-import ../rules/helpers { ball, bone, plain_week, play_all, sock }
+import ../rules/helpers { ball, bone, bone_in_reach, moves_from, plain_week, play_all, sock }
+import ../rules/week { deal }
 
 const wide = Layout { width: 1000.0 }
 
@@ -21,4 +22,15 @@ test "after a raid, the thief stands at that hole with his loot" {
   frame = at_rest(wide, game, none)
   expect frame.thief == Pose { x: 858.0, y: 380.0, carrying: [ball, bone] }
   expect frame.remark == "And there's more!"
+}
+
+fn is_praised_after(script: Str, lifted: Spot? = none) -> Bool {
+  var game = Game(deal(7).with_tags(7), :pepper)
+  play_all(edit game, moves_from(bone_in_reach + script))
+  at_rest(wide, game, lifted).is_praised
+}
+
+test "you're praised for tonight's fetch, until you get on with the night" {
+  expect is_praised_after("d1") and not is_praised_after("d1", lifted: :daisy)
+  expect not is_praised_after(each("", "p1", "d1 23", "d1 s", "d1 s . p5 p5 p5 p5"))
 }

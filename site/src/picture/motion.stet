@@ -44,6 +44,7 @@ fn dig(from: Frame, to: Frame, progress: F64, is_seen: Bool) -> Frame {
   var frame = with_cards_moving(from, to, part(progress, 0.4, 0.75))
   frame.hour = blend(from.hour, to.hour, part(progress, 0.65, 1.0))
   frame.dog = run(from.dog, to.dog, part(progress, 0.0, 0.25))
+  frame.is_praised = to.is_praised and progress >= 0.75
   if progress < 0.4 { frame.dog.carrying = from.dog.carrying }
   if 0.25 <= progress < 0.7 {
     frame.dog.gait = :digging

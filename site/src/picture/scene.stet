@@ -1,13 +1,13 @@
 // Paints a frame, from back to front.
 import ../rules/fetch { shown_tag }
-import ../rules/game { Game }
+import ../rules/game { Game, points_per_fetch }
 import ../rules/neighbor { Neighbor }
 import ../rules/yard { Gap, Spot }
 import ./brush { Brush, ink }
 import ./dogs { Coat, Pose }
 import ./frame { Frame }
 import ./garden
-import ./layout { Layout, lawn_top, prop_row }
+import ./layout { Layout, lawn_top, prop_row, scatter }
 import ./sky
 import ./soil
 import ./treasure
@@ -39,6 +39,7 @@ pub fn draw(brush: Brush, layout: Layout, game: Game, frame: Frame, seconds: F64
 
   draw_dogs(brush, layout, game.neighbor, frame, seconds, pose => pose.y >= prop_row)
   if frame.dog.gait == :sleeping { draw_snores(brush, frame.dog, seconds) }
+  if frame.is_praised { draw_praise(brush, layout, frame.dog, seconds) }
   if frame.thief is some(thief) and frame.remark != "" { draw_remark(brush, thief, frame.remark) }
 }
 
@@ -77,6 +78,24 @@ fn draw_snores(brush: Brush, sleeper: Pose, seconds: F64) {
     (x, y) = (sleeper.x + sleeper.facing * (44.0 + rise * 30.0), sleeper.y - 48.0 - rise * 46.0)
     brush.faded(1.2 - rise, () => brush.write("#ffffff", 14.0 + rise * 12.0, x, y, "z"))
   }
+}
+
+const heart = "M0 9 C-18 -3 -7 -16 0 -6 C7 -16 18 -3 0 9"
+
+fn draw_praise(brush: Brush, layout: Layout, dog: Pose, seconds: F64) {
+  for i in 0..6 {
+    rise = (seconds * 0.5 + scatter(i, 13)) % 1.0
+    x = dog.x + (F64(i) - 2.5) * (16.0 + rise * 14.0)
+    brush.at(x, dog.y - 70.0 - rise * 70.0, scale: 1.0 + rise, () => {
+      brush.faded(2.0 - rise * 2.0, () => brush.shape("#ff5c8a", heart))
+    })
+  }
+
+  half = 112.0
+  brush.at(min(max(dog.x, half + 8.0), layout.width - half - 8.0), dog.y - 180.0, () => {
+    brush.box("#ffd84d", -half, -26.0, 2.0 * half, 52.0, radius: 24.0)
+    brush.write(ink, 26.0, 0.0, 1.0, "Good dog! +{points_per_fetch}")
+  })
 }
 
 fn draw_remark(brush: Brush, speaker: Pose, remark: Str) {

@@ -119,3 +119,18 @@ test "a buried card's tag is drawn and spoken until its nightfall" {
   play_by_keys(tab, "p1")
   expect drawn_tags(tab) == [(Spot.daisy, 1), (Spot.iris, 2)] and pile(tab, :poppy) == "bone"
 }
+
+fn is_praise_drawn(tab: BrowserTab) -> Bool {
+  wait(3s)
+  color = pixel(tab, "#yard", 14.0, 180.0)
+  (color.r, color.g, color.b) == (0xff, 0xd8, 0x4d)
+}
+
+test "a fetch is praised in the picture, with motion or without, and a miss isn't" {
+  tab = open_with_save(fetch_week(bone_in_reach))
+  tab.set_reduced_motion(each(false, true))
+  play_by_keys(tab, "d1")
+  expect is_praise_drawn(tab)
+  play_by_keys(tab, "u p1")
+  expect not is_praise_drawn(tab)
+}
