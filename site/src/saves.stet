@@ -6,7 +6,11 @@ import ./rules/game { Move }
 import ./rules/neighbor { Neighbor }
 import ./rules/playthrough { Playthrough }
 
-data BestScores is Json { by_neighbor: Map<Neighbor, Int> = Map() }
+// `by_neighbor` is for plain weeks.
+data BestScores is Json {
+  by_neighbor: Map<Neighbor, Int> = Map(),
+  with_fetch: Map<Neighbor, Int> = Map(),
+}
 
 live stored = storage.slot(
   "week",
@@ -76,11 +80,15 @@ fn drop_link() {
   if router.query("yard") is not none { router.replace("/") }
 }
 
-pub fn best_against(neighbor: Neighbor) -> Int? { @best_scores.value.by_neighbor.get(neighbor) }
+pub fn best_against(neighbor: Neighbor, is_fetch: Bool) -> Int? {
+  scores = @best_scores.value
+  if is_fetch { scores.with_fetch.get(neighbor) } else { scores.by_neighbor.get(neighbor) }
+}
 
-pub fn note_score(neighbor: Neighbor, points: Int) {
+pub fn note_score(neighbor: Neighbor, is_fetch: Bool, points: Int) {
   @best_scores.change(scores => {
-    edit best = scores.by_neighbor.get_or_insert(neighbor, 0)
+    edit of_kind = if is_fetch { scores.with_fetch } else { scores.by_neighbor }
+    edit best = of_kind.get_or_insert(neighbor, 0)
     best = max(best, points)
   })
 }

@@ -165,6 +165,10 @@ test "a worse week doesn't replace a best score" {
   expect tab.texts(css(".medal")) == ["0"]
   tab.click("Play again")
   expect tab.texts(css(".badge")) == ["Your best: 40"]
+
+  // That score was saved before there was fetch, so it's a plain week's.
+  tab.click("Play fetch")
+  expect tab.texts(css(".badge")) == []
 }
 
 test "a link says that digging there ends your week, and offers the way back" {

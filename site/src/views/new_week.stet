@@ -41,7 +41,7 @@ pub view NewWeek(on.close) {
           <Portrait neighbor={neighbor}/>
           <span>
             <strong>{neighbor.label}</strong>
-            if saves.best_against(neighbor) is some(best) {
+            if saves.best_against(neighbor, @is_fetch) is some(best) {
               <span class="badge">"Your best: {best}"</span>
             }
             <small>{words.habit(neighbor)}</small>

@@ -8,6 +8,7 @@ import ../rules/review { Chapter, chapters, compare, rank_for }
 import ../rules/yard { Spot }
 import ../words
 import ./diary { Entries }
+import ./tags { Tags }
 
 type Side = mental | truth
 
@@ -16,6 +17,7 @@ pub view Reveal(game: Game, children: view()) {
 
   <div class="reveal">
     <Verdict game={game}>children()</Verdict>
+    <Tags game={game}/>
     <tabs.Tabs
       id="nights"
       aria-label="Nights"
@@ -37,15 +39,21 @@ pub view Reveal(game: Game, children: view()) {
 }
 
 view Verdict(game: Game, children: view()) {
-  points = game.stash.points()
+  (points, is_fetch) = (game.points(), game.week.is_fetch())
+  rank = rank_for(points, is_fetch)
 
   <section class="panel verdict" tabindex="-1" autofocus>
     <div class="medal">"{points}"</div>
     <div>
-      <h2>{rank_for(points).label}</h2>
+      <h2>{rank.label}</h2>
+      if is_fetch {
+        <p>
+          <b>"{game.stash.points()} points for sets, and {game.fetch_points()} for fetches."</b>
+        </p>
+      }
       <p>{words.summary(game)}</p>
-      if rank_for(points).next() is some(next) {
-        <p class="muted">"{next.label} starts at {next.least} points."</p>
+      if rank.next() is some(next) {
+        <p class="muted">"{next.label} starts at {next.least(is_fetch)} points."</p>
       }
     </div>
     children()

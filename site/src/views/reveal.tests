@@ -1,5 +1,9 @@
 import test_tabs { BrowserTab, TestColor, css, role }
-import ../driver { days_of_bluffing, miss_save, open_yard, paper_kind, pixel, play_tidy_week }
+import ../driver {
+  days_of_bluffing, miss_save, open_yard, paper_kind, pixel, play_tidy_week, fetch_week,
+  open_fetch_yard, open_with_save, play_by_keys, score, tag_list,
+}
+import ../rules/helpers { idle_day, legendary_days }
 
 with test_tabs
 
@@ -51,4 +55,51 @@ test "a tab that catches up with another finished week draws that week's maps" {
   miss_save(tab, days_of_bluffing(7))
   tab.click("Retry this yard")
   expect figures(tab, :truth) == "0 0 0 0 0" and drawn_cards(tab, :truth) == [0, 0, 0, 0, 0]
+}
+
+test "a fetch week's end has its own ranks, each tag's fate, and the fetch in that night's story" {
+  tab = open_with_save(fetch_week(idle_day.repeat(7)))
+  expect tab.texts(css(".verdict")) == [
+    "25 Generous Neighbor 0 points for sets, and 25 for fetches. "
+      + "You fooled Pepper on 7 of 7 nights, and he stole 0 cards. "
+      + "Good Dog starts at 40 points. Play again Retry this yard Share it",
+  ]
+  expect tag_list(tab) == [
+    "Wednesday bone: fetched",
+    "Sunday sock: tidied away",
+    "Friday sock: tidied away",
+    "Saturday golden bone: tidied away",
+  ]
+  tab.click(role(:tab, "Wed"))
+  expect tab.texts(css(".story li")).last() == "Fetched the bone, for 25 points."
+}
+
+// The score after each raid.
+fn play_legendary_week(tab: BrowserTab) -> List<Int> {
+  legendary_days.filter_map(script => {
+    play_by_keys(tab, script + " .")
+    score(tab)
+  })
+}
+
+test "the same week earns 229 with fetch and 154 without, and each is a best score" {
+  set_time_limit(120s)
+  tab = open_fetch_yard(address: "/?yard=7&dog=baron&fetch=1")
+  expect play_legendary_week(tab) == [0, 6, 41, 73, 110, 151, 229]
+  expect tab.texts(css(".medal, .verdict h2, .verdict b"))
+    == ["229", "Legend of the Lawn", "154 points for sets, and 75 for fetches."]
+  expect tag_list(tab) == [
+    "Wednesday bone: fetched",
+    "Sunday sock: fetched",
+    "Friday sock: fetched",
+    "Saturday golden bone: missed",
+  ]
+
+  tab.visit("/?yard=7&dog=baron")
+  expect play_legendary_week(tab).last() == 154 and tag_list(tab) == []
+  tab.click("Play again")
+  expect tab.texts(css("[aria-label=Baron] .badge")) == ["Your best: 154"]
+  tab.click("Play fetch")
+  expect tab.texts(css("[aria-label=Baron] .badge")) == ["Your best: 229"]
+  expect tab.count(css(".badge")) == 1
 }

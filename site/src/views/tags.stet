@@ -6,8 +6,8 @@ import ../words
 
 pub view Tags(game: Game, lifted: Spot? = none) {
   if game.week.is_fetch() {
-    <section class="panel tags" aria-label="To fetch">
-      <h3>"To fetch"</h3>
+    <section class="panel tags" aria-label="Tagged cards">
+      <h3>"Tagged cards"</h3>
       <ul>
         for i, card in game.week.tagged_by(game.day) key i {
           due = card.tag else continue
