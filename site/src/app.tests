@@ -1,7 +1,7 @@
 import json
 import random
 import test_tabs { BrowserTab, TestColor, css, wait }
-import ./driver { open_yard, pick, pixel, prompt, sleep_through_raid }
+import ./driver { open_fetch_yard, open_yard, pick, pixel, prompt, sleep_through_raid }
 import ./rules/game { Game }
 import ./rules/helpers { allowed_moves }
 import ./rules/neighbor { Neighbor }
@@ -26,6 +26,16 @@ test "the help warns that he can raid a hole that he never saw dug" {
   expect prompt(tab) == "Biscuit raided Poppy and stole a bone."
   tab.click("How to play")
   expect tab.has_text(css(".help"), "even if he never saw it dug")
+}
+
+test "the help explains fetch in any week, and the primer only in a fetch week" {
+  tab = open_fetch_yard()
+  expect tab.has_text(css(".primer"), "to fetch it, for 25 points")
+  tab.visit("/?yard=7")
+  expect not tab.has_text(css(".primer"), "fetch")
+  tab.click("How to play")
+  expect tab.has_text(css(".help"), "just after the fourth dig of its day. That earns 25 points")
+  expect tab.has_text(css(".help"), "its ranks start at 0, 40, 80, 130, 180 points")
 }
 
 table rule_behind(motive: Motive) -> Str {

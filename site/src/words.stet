@@ -3,7 +3,7 @@ import ./rules/cards { Card }
 import ./rules/fetch { Fate, fate, is_past_nightfall, shown_tag, standing, within_reach }
 import ./rules/game { Dig, Entry, Game, Night, Refusal, points_per_fetch }
 import ./rules/neighbor { Neighbor }
-import ./rules/week { Day }
+import ./rules/week { Day, Hour }
 import ./rules/yard { Spot }
 
 pub table excuse(refusal: Refusal) -> Str {
@@ -50,6 +50,17 @@ pub fn sight(is_watched: Bool) -> Str {
 pub fn describe_hole(game: Game, spot: Spot) -> Text {
   pile = describe_pile(game, game.stash.hole(spot).cards)
   "{spot.label}, {sight(game.is_watched(spot))}: {pile}"
+}
+
+// A hole's eyes for the rest of the day, for a screen reader. There are none at night.
+pub fn forecast(game: Game, spot: Spot) -> Text {
+  :daylight(now) = game.phase else return ""
+  hours = Hour.all[Int(now)..].map(hour => {
+    time = if hour == now { "now" } else if hour == :dusk { "at dusk" } else { "in the {hour.name}" }
+    "{sight(game.week.is_watched_at(game.day, hour, spot))} {time}"
+  })
+
+  "{spot.label} is {hours.join(", ")}."
 }
 
 table describe_fate(outcome: Fate) -> Str {

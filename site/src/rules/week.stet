@@ -1,7 +1,7 @@
 // All of a week's luck is dealt at the start, from a seed. Nothing after that is random.
 import random
 import ./cards { Card, full_deck }
-import ./yard { Gap, Prop, PropKind, Yard, layouts }
+import ./yard { Gap, Prop, PropKind, Spot, Yard, layouts }
 
 pub const finds_per_day = 3
 
@@ -51,6 +51,10 @@ fn deal_yard(edit rng: random.Rng) -> Yard {
 }
 
 pub fn Week.gap_at(self, day: Day, hour: Hour) -> Gap { @patrols[Int(day)][Int(hour)] }
+
+pub fn Week.is_watched_at(self, day: Day, hour: Hour, spot: Spot) -> Bool {
+  @yard.is_in_sight(@gap_at(day, hour), spot)
+}
 
 // The days that are named by the tags on the first finds of Monday to Thursday.
 const schedules: [[Day; 4]; 16] = [

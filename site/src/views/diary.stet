@@ -10,7 +10,7 @@ pub view Diary() {
   game = session.game
 
   <section class="panel diary" aria-label="Diary" tabindex="0">
-    if game.nights.is_empty() { <Primer/> }
+    if game.nights.is_empty() { <Primer is_fetch={game.week.is_fetch()}/> }
     if game.phase != :raided {
       <h3>"Today"</h3>
       if game.diary.is_empty() {

@@ -2,11 +2,13 @@
 import widgets/dialog
 import widgets/shortcuts
 import ../keys
+import ../rules/game { points_per_fetch }
 import ../rules/hole { depth }
+import ../rules/review { Rank }
 import ../rules/scoring { points_for, smallest_set }
 
 // This shows until the first raid.
-pub view Primer() {
+pub view Primer(is_fetch: Bool) {
   <div class="primer">
     <p>
       <b>"Stack three or more of a kind"</b>
@@ -16,6 +18,12 @@ pub view Primer() {
       <b>"Bury in the shade, and pretend in the light."</b>
       " He can't tell the difference."
     </p>
+    if is_fetch {
+      <p>
+        <b>"Hold a tagged card at its day's nightfall"</b>
+        " to fetch it, for {points_per_fetch} points."
+      </p>
+    }
   </div>
 }
 
@@ -51,7 +59,34 @@ pub view Help(on.close) {
       " hunch at all, he tries the one that he has ignored for longest, even if he never saw it dug."
       " He takes the top two cards, and remembers how many he left. Better bury them again!"
     </p>
+    <FetchRules/>
     <details><summary>"Keys"</summary><shortcuts.Sheet commands={keys.commands}/></details>
     <footer><button class="primary" on.click={on.close()}>"Let's dig"</button></footer>
   </dialog.Dialog>
+}
+
+view FetchRules() {
+  ranks = Rank.all.map(rank => "{rank.fetch_least}").join(", ")
+
+  <p>
+    <b>"Play fetch"</b>
+    " is a switch in New week, or fetch=1 in a yard's link. Your person then wants four cards back."
+    " The first find of Monday, Tuesday, Wednesday and Thursday each wears a tag, which names a"
+    " different day, at least two days later. A tagged card is otherwise ordinary: it joins sets,"
+    " and can be golden, stolen or tidied away. Tags tell him nothing."
+  </p>
+  <p>
+    <b>"To fetch a card,"</b>
+    " have that very card in your mouth just after the fourth dig of its day. That earns"
+    " {points_per_fetch} points at once, which last even if it's stolen later, and you keep the card."
+    " Otherwise it's missed, which costs nothing. Another card of its kind won't do, and nor will"
+    " another day or a midnight move. Undoing that dig takes back the fetch or the miss."
+  </p>
+  <p>
+    <b>"Choose your fetches."</b>
+    " One can cost more in sets than it earns, and Sunday's card ends the week in no set. A list"
+    " shows where each tagged card is, the prompt reminds you of today's while you can still reach"
+    " it, and the diary records how it went. The week's end gives sets and fetches apart. A fetch"
+    " week has its own best scores, and its ranks start at {ranks} points."
+  </p>
 }

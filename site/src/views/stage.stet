@@ -29,11 +29,13 @@ pub view Stage() {
         <button
           class="hole {spot.name}"
           aria-label={words.describe_hole(session.game, spot)}
+          aria-describedby="eyes-{spot.name}"
           on.click={session.pick_hole(spot)}
         >
           {spot.label}
           <Forecast spot={spot}/>
         </button>
+        <p id="eyes-{spot.name}" class="sr-only">{words.forecast(session.game, spot)}</p>
       }
     </div>
   </section>
@@ -44,8 +46,7 @@ view Forecast(spot: Spot) {
   <span class="forecast">
     if session.game.phase is :daylight(now) {
       for hour in Hour.all {
-        week = session.game.week
-        is_watched = week.yard.is_in_sight(week.gap_at(session.game.day, hour), spot)
+        is_watched = session.game.week.is_watched_at(session.game.day, hour, spot)
         <span
           class.watched={is_watched}
           class.now={hour == now}

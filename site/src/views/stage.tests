@@ -1,7 +1,7 @@
 import test_tabs { BrowserTab, TestColor, css, wait }
 import ../driver {
-  drawn_pile, fetch_week, open_with_save, open_yard, pick, pile, pixel, play_by_keys,
-  sleep_through_raid,
+  drawn_pile, fetch_week, open_fetch_yard, open_with_save, open_yard, pick, pile, pixel,
+  play_by_keys, sleep_through_raid,
 }
 import ../rules/helpers { bone_in_reach }
 import ../rules/yard { Gap, Spot }
@@ -40,6 +40,24 @@ test "the eyes under a hole foretell the day" {
     [1, 2, 3, 4].map(n => tab.attribute(css(".daisy .forecast > :nth-child({n})"), "title") else "")
   expect eyes == ["Dawn: watched", "Morning: hidden", "Afternoon: hidden", "Dusk: watched"]
   expect tab.count(css(".clover .watched")) == 3
+}
+
+fn spoken_eyes(tab: BrowserTab, spot: Spot) -> Text {
+  id = tab.attribute(css(".hole.{spot.name}"), "aria-describedby") else panic("it's described")
+  tab.texts(css("#{id}")).join("")
+}
+
+test "a screen reader gets a hole's eyes for the rest of the day, in either kind of week" {
+  tab = open_fetch_yard(address: each("/?yard=7", "/?yard=7&fetch=1"))
+  expect spoken_eyes(tab, :daisy)
+    == "Daisy is watched now, hidden in the morning, hidden in the afternoon, watched at dusk."
+  play_by_keys(tab, "p5 p5")
+  expect spoken_eyes(tab, :clover) == "Clover is watched now, hidden at dusk."
+  play_by_keys(tab, "p5 p5")
+  expect spoken_eyes(tab, :clover) == ""
+  play_by_keys(tab, "s . p5 p5 p5 p5 s . p5")
+  expect spoken_eyes(tab, :daisy).starts_with("Daisy is watched now")
+  expect spoken_eyes(tab, :daisy).ends_with("hidden at dusk.")
 }
 
 test "cards are drawn in their hole with the newest on top" {
