@@ -37,13 +37,22 @@ h3 { font: 700 0.7rem var(--font-sans); letter-spacing: 0.06em; text-transform: 
 .rival p { font-size: 0.85rem; line-height: 1.3; }
 .portrait { width: 4.25rem; flex: none; }
 
-@media (max-width: 52rem) {
+@media (max-width: 52rem), (max-height: 30rem) and (min-width: 40rem) {
   main { padding: 0 0.5rem 0.5rem; }
   .top { min-height: 3rem; gap: 0.25rem; }
-  .top h1 { font-size: 1.15rem; }
+  .top h1 { font-size: min(1.15rem, 5.4vw); }
   .table { grid-template-columns: minmax(0, 1fr); gap: 0.5rem; }
   .tools button { min-width: 0; padding-inline: 0.55rem; }
   .tools span { display: none; }
   .score { font-size: 0.75rem; }
   aside .rival { order: 1; }
+}
+
+/* On a phone that's on its side, the yard takes the whole height, and all else goes beside it. */
+@media (max-height: 30rem) and (min-width: 40rem) {
+  main:has(> .table) { display: grid; grid-template: auto auto 1fr / minmax(0, 1fr) 19.5rem; column-gap: 0.5rem; }
+  .table { display: contents; }
+  .top { min-height: 2.75rem; }
+  aside { grid-area: 3 / 2; gap: 0.5rem; }
+  .panel { padding: 0.6rem 0.75rem; }
 }

@@ -1,12 +1,13 @@
 import json
 import random
 import test_tabs { BrowserTab, TestColor, css, wait }
-import ./driver { open_fetch_yard, open_yard, pick, pixel, prompt, sleep_through_raid }
-import ./rules/game { Game }
-import ./rules/helpers { allowed_moves }
+import ./driver {
+  days_of_bluffing, fetch_week, open_fetch_yard, open_with_save, open_yard, play_by_keys, pick,
+  pixel, prompt, sleep_through_raid,
+}
+import ./rules/helpers { allowed_moves, bone_in_reach, idle_day, legendary_days }
 import ./rules/neighbor { Neighbor }
 import ./rules/playthrough { Playthrough }
-import ./rules/week { deal }
 import ./words { Motive }
 
 with test_tabs
@@ -65,9 +66,62 @@ test "on a narrow phone, the next find stays on the screen" {
   expect find.x + find.width <= 320.0
 }
 
+fn is_in_window(tab: BrowserTab, selector: Str, width: F64, height: F64) -> Bool {
+  tab.bounding_boxes(css(selector)).all(
+    box => 0.0 <= box.x
+      and box.x + box.width <= width
+      and 0.0 <= box.y
+      and box.y + box.height <= height
+  )
+}
+
+// The canvas always holds the whole picture, from the fence down to the bottom cards.
+fn fits_on_its_side(tab: BrowserTab) -> Bool {
+  is_in_window(tab, "#yard, .forecast, .turn, .turn button, .face, .top button", 844.0, 390.0)
+    and not tab.bounding_box(css("#yard")).overlaps(tab.bounding_box(css(".turn")))
+    and not tab.overflows_horizontally(css("html, .turn"))
+}
+
+test "a phone on its side shows the yard, your mouth and the tools all at once" {
+  set_time_limit(120s)
+  tab = open_with_save(
+    days_of_bluffing(3),
+    address: each("/?yard=7&dog=pepper&fetch=1", "/?yard=7&dog=pepper"),
+  )
+  tab.set_reduced_motion(true)
+  tab.resize(844, 390)
+  expect tab.is_visible("Go back to it") and fits_on_its_side(tab)
+  for move in (bone_in_reach + "d1 s .").words() {
+    play_by_keys(tab, move)
+    expect fits_on_its_side(tab)
+  }
+
+  tab.click("New week")
+  expect is_in_window(tab, "dialog input, dialog button", 844.0, 390.0)
+}
+
+test "the longest prompt and three waiting finds still fit a phone, either way up" {
+  tab = open_with_save(fetch_week(idle_day.repeat(2) + "p5 p5 p5"))
+  expect prompt(tab).starts_with("Fetch!") and prompt(tab).ends_with("will be lost.")
+  tab.resize(844, 390)
+  expect tab.count(css(".find")) == 3 and fits_on_its_side(tab)
+  tab.resize(320, 640)
+  expect tab.count(css(".tag")) == 2 and is_in_window(tab, ".tag, .tags li", 320.0, 1000.0)
+}
+
+test "a score of three figures and four tags fit the narrowest phone" {
+  tab = open_with_save(
+    fetch_week(legendary_days[..each(5, 7)].join(" . ") + " .", neighbor: :baron)
+  )
+  tab.resize(320, 640)
+  expect tab.count(css(".tags li")) == 4
+  expect not tab.overflows_horizontally(css("html, .top, .tags"))
+}
+
 test "clicking at random breaks nothing" {
   set_time_limit(120s)
-  open_yard().run_random_steps(80)
+  tab = if each(false, true) { open_with_save(fetch_week(bone_in_reach)) } else { open_yard() }
+  tab.run_random_steps(80)
 }
 
 test "muting lasts through a reload" {
@@ -79,9 +133,9 @@ test "muting lasts through a reload" {
 }
 
 // It stops early if the week ends.
-fn random_play(seed: Int, moves: Int) -> Playthrough {
-  var rng = random.new(seed), playthrough = Playthrough { seed, neighbor: Neighbor.all[seed % 3] }
-  var game = Game(deal(seed), playthrough.neighbor)
+fn random_play(seed: Int, moves: Int, is_fetch: Bool) -> Playthrough {
+  var playthrough = Playthrough { seed, neighbor: Neighbor.all[seed % 3], is_fetch }
+  var rng = random.new(seed), game = playthrough.replay()
   while playthrough.moves.size < moves and rng.choice(allowed_moves(game)) is some(move) {
     expect game.play(move)
     playthrough.moves.push(move)
@@ -102,10 +156,11 @@ fn sample_canvases(tab: BrowserTab) -> List<TestColor> {
 
 test "whatever another tab saves, each canvas shows what it would after a reload" {
   set_time_limit(120s)
+  is_fetch = each(false, true)
   tab = open_yard()
   tab.set_reduced_motion(true)
   for seed, moves in [2, 9, 4, 30, 99, 99, 99, 17] {
-    tab.store(:local, "week", json.encode(random_play(seed, moves)))
+    tab.store(:local, "week", json.encode(random_play(seed, moves, is_fetch)))
     followed = sample_canvases(tab)
     tab.visit("/")
     expect followed.size >= 14 and followed == sample_canvases(tab)
@@ -114,9 +169,10 @@ test "whatever another tab saves, each canvas shows what it would after a reload
 
 test "at any width and any point in the week, nothing sticks out of the page or its panel" {
   set_time_limit(120s)
+  is_fetch = each(false, true)
   tab = open_yard()
   for seed, moves in [0, 4, 5, 9, 20, 33, 99] {
-    tab.store(:local, "week", json.encode(random_play(seed, moves)))
+    tab.store(:local, "week", json.encode(random_play(seed, moves, is_fetch)))
 
     // The last three are each just past a point where the layout changes.
     for width in [320, 340, 641, 833, 1153] {

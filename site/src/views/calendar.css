@@ -14,6 +14,6 @@ li {
 .safe { background: #d3eeb0; color: #26501c; }
 .robbed { background: #ffc9cf; color: #7d1626; }
 
-@media (max-width: 72rem) {
+@media (max-width: 72rem), (max-height: 30rem) {
   ol { display: none; }
 }

@@ -16,7 +16,7 @@ pub view NewWeek(on.close) {
     if session.begin(saves.fresh(neighbor, is_fetch: @is_fetch)) { on.close() }
   }
 
-  <dialog.Dialog aria-label="New week" on.close={on.close()}>
+  <dialog.Dialog class="week-chooser" aria-label="New week" on.close={on.close()}>
     <h2>"Who lives next door?"</h2>
     if saves.current.is_under_way() or saves.is_week_set_aside {
       <p class="danger">"This ends the week that you're playing."</p>

@@ -13,6 +13,10 @@ canvas { display: block; width: 100%; height: 100%; }
   .stage { height: clamp(22rem, 100dvh - 20rem - var(--warning-height, 0rem), 125vw); }
 }
 
+@media (max-height: 30rem) and (min-width: 40rem) {
+  .stage { grid-area: 1 / 1 / -1; position: sticky; top: 0.5rem; height: calc(100dvh - 1rem); }
+}
+
 /* Each hole's button lies over its strip of the picture. */
 .holes { position: absolute; inset: 42% 0 0; display: grid; grid-template-columns: repeat(5, 20%); }
 

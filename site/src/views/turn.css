@@ -61,10 +61,16 @@ h2 small { font: 0.8rem var(--font-sans); white-space: nowrap; }
 .choices .undo { flex: 0 0 2.75rem; }
 .choices [aria-pressed="true"] { background: var(--primary); color: var(--primary-foreground); }
 
-@media (max-width: 52rem) {
+@media (max-width: 52rem), (max-height: 30rem) and (min-width: 40rem) {
   .turn { min-height: 14rem; gap: 0.4rem; }
   .cards { gap: 0.5rem; }
   [role="status"] { min-height: 0; }
   .face { height: 4.25rem; width: min(6.5rem, 50vw - 4.75rem); gap: 0; }
   .face :global(.thing) { width: 2.6rem; }
+}
+
+@media (max-height: 30rem) and (min-width: 40rem) {
+  .face { width: 5.75rem; }
+  .find { height: 1.6rem; }
+  .find :global(.thing) { width: 1.7rem; }
 }
