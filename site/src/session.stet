@@ -80,7 +80,9 @@ pub fn play(move: Move) {
   saves.add(move)
   sound.play(if @latest.points() > points_before { :bigger_set } else { sound_of(move) })
   if move == :sleep { sound_raid_result() }
-  if @latest.phase == :over { saves.note_score(@latest.neighbor, saves.current.is_fetch, @latest.points()) }
+  if @latest.phase == :over {
+    saves.note_score(@latest.neighbor, saves.current.is_fetch, @latest.points())
+  }
 
   // Bluffs often come in pairs, so the second shouldn't bury a card by surprise.
   intend(Intent { tool: if move is :dig(_, :pretend) { :pretend } else { none } })

@@ -56,7 +56,14 @@ pub fn describe_hole(game: Game, spot: Spot) -> Text {
 pub fn forecast(game: Game, spot: Spot) -> Text {
   :daylight(now) = game.phase else return ""
   hours = Hour.all[Int(now)..].map(hour => {
-    time = if hour == now { "now" } else if hour == :dusk { "at dusk" } else { "in the {hour.name}" }
+    time = if hour == now {
+      "now"
+    } else if hour == :dusk {
+      "at dusk"
+    } else {
+      "in the {hour.name}"
+    }
+
     "{sight(game.week.is_watched_at(game.day, hour, spot))} {time}"
   })
 

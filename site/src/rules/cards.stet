@@ -13,6 +13,12 @@ pub fn Card.label(self) -> Text {
   if @is_golden { "golden {@kind.name}" } else { @kind.name }
 }
 
+// These are the same cards in the same order, whatever tags they wear.
+pub spec fn match_up(a: [Card], b: [Card]) -> Bool {
+  a.size == b.size
+    and every i in 0..a.size { a[i].kind == b[i].kind and a[i].is_golden == b[i].is_golden }
+}
+
 // One card of each kind is golden.
 pub fn full_deck() -> List<Card> {
   Kind.all.flat_map(kind => List.filled_by(cards_per_kind, i => Card { kind, is_golden: i == 0 }))

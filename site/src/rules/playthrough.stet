@@ -3,6 +3,7 @@
 import json { Json }
 import ./game { Game, Move }
 import ./neighbor { Neighbor }
+import ./secrecy { after }
 import ./week { deal }
 
 pub data Playthrough is Json {
@@ -12,11 +13,27 @@ pub data Playthrough is Json {
   moves: List<Move> = [],
 }
 
-pub fn Playthrough.replay(self) -> Game {
+pub fn Playthrough.start(self) -> Game {
   week = deal(@seed)
-  var game = Game(if @is_fetch { week.with_tags(@seed) } else { week }, @neighbor)
-  for move in @moves { _ = game.play(move) }
+  Game(if @is_fetch { week.with_tags(@seed) } else { week }, @neighbor)
+}
+
+pub fn Playthrough.replay(self) -> Game {
+  claim identical(result, after_all(@start(), @moves))
+
+  var game = @start()
+  for i, move in @moves {
+    invariant identical(game, after_all(@start(), @moves[..i]))
+
+    _ = game.play(move)
+  }
+
   game
+}
+
+pub spec fn after_all(game: Game, moves: [Move]) -> Game {
+  last = moves.last() else return game
+  after(after_all(game, moves[..moves.size - 1]), last)
 }
 
 pub fn Playthrough.restarted(self) -> Playthrough { Playthrough { ..self, moves: [] } }

@@ -1,6 +1,6 @@
 // All of a week's luck is dealt at the start, from a seed. Nothing after that is random.
 import random
-import ./cards { Card, full_deck }
+import ./cards { Card, full_deck, match_up }
 import ./yard { Gap, Prop, PropKind, Spot, Yard, layouts }
 
 pub const finds_per_day = 3
@@ -33,6 +33,8 @@ pub fn Hour.next(self) -> Hour? { Hour.all.get(Int(self) + 1) }
 pub data Week { yard: Yard, finds: [List<Card>; 7], patrols: [[Gap; 4]; 7] }
 
 pub fn deal(seed: Int) -> Week {
+  claim every finds in result.finds { finds.size == 3 and finds.all(card => card.tag is none) }
+
   var rng = random.new(seed), deck = full_deck()
   rng.shuffle(edit deck)
   var week = Week { yard: deal_yard(edit rng), finds: [List<Card>(); 7], patrols: [Gap.all; 7] }
@@ -88,6 +90,21 @@ fn schedule_for(seed: Int) -> [Day; 4] {
 
 // Makes a fetch week of a plain one. It draws no random numbers, so the luck is the same in both.
 pub fn Week.with_tags(take self, seed: Int) -> Week {
+  require @finds.all(finds => not finds.is_empty())
+  claim never panics
+  claim result.yard == (old self).yard and result.patrols == (old self).patrols
+  claim every day in 0..7 { match_up(result.finds[day], (old self).finds[day]) }
+  claim every day in 0..7 {
+    every i, card in result.finds[day] {
+      card.tag
+        == if day < 4 and i == 0 {
+          some(schedule_for(seed)[day])
+        } else {
+          (old self).finds[day][i].tag
+        }
+    }
+  }
+
   for found, due in schedule_for(seed) { @finds[found][0].tag = due }
   self
 }
