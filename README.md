@@ -21,7 +21,7 @@ one has only been tried in Chromium.
 - **Then he raids** the hole that he thinks is fullest, takes its top two cards, and remembers how
   many he left.
 - **At the week's end,** three to seven of a kind that lie together in a hole score 6, 10, 15, 21 or
-  28 points. A golden card doubles its set. Cards in your mouth score nothing.
+  28 points. A golden card doubles its set. Cards in your mouth are in no set.
 
 There are three neighbors. Biscuit halves his hunches overnight, rounding down to a quarter of a card,
 apart from what he has just seen in his raid. Pepper keeps a plain count. Baron halves the worth of
@@ -84,8 +84,11 @@ other code, such as the score, undo and the picture, cover the calls that return
 | A week has seven days. Each has exactly four digs, then at most two midnight moves, and then one raid, which takes the top two cards, or as many as there are. | game, fairness |
 | Your mouth never holds more than two cards, or a hole more than seven. | stash, hole |
 | A dig by day is refused only for want of a card or of room. So is each of a night's two moves from one hole to another. A refused move changes nothing, and there's always a move until the week is over. | fairness, game |
-| The score counts every set in every hole once, at the points given above, and counts nothing else. | scoring, stash |
-| The diary has a true entry for each dig and midnight move, and says "seen" just when he got a clue. | game, secrecy |
+| The score counts every set in every hole once, at the points given above, and 25 points for each fetch. It counts nothing else. | scoring, stash, game |
+| A tag earns 25 points exactly when its card is in your mouth at its day's nightfall, and never twice. No later move takes them away. | game, tagging |
+| Only the first finds of Monday to Thursday are tagged. Each tag names a different day, at least two days after its find, so no other card can stand in for it. Which schedule a yard gets is only tested. | week, tagging |
+| Tags tell him nothing, and move no card. The same yard, dog and moves give the same finds, mouth, piles, clues, raids and refusals, with fetch or without. | tagging |
+| The diary has a true entry for each dig and midnight move, and says "seen" just when he got a clue. Its lines on fetches and misses are only tested. | game, secrecy |
 | Each night is recorded with its diary, the map that he really used, the holes as they really were and the cards that he really took. The record never changes, and the week's end takes that night's two maps from it. | secrecy, game, review |
 | Undo takes back exactly the last dig or midnight move, and the game is then as it was before that move. It never takes back going to sleep or waking, and so never a raid. | playthrough |
 
@@ -98,12 +101,15 @@ These are proved of the page, as far as the middle column says.
 | One tab doesn't save over moves that it has missed in another. | Every handler calls `saves.catch_up`, and hears that nothing was missed, before it saves the week in any way (app.stet). This rests on Stet's experimental model of pages. | That `catch_up` notices a missed save. Two tabs that save at almost the same moment can still lose a move, since browsers don't lock this storage. In Chromium, one was lost at 10 ms apart, and none at 50 ms. |
 
 These are only tested too: the deal, how each neighbor turns his clues into his map (against a plain
-model), saving and replaying a week, the warning before a week is ended, the ranks, which move a click
-or a key makes, and all else that the page shows. The page tests read back its words and figures, and
-check that it fits from 320 pixels up. They also read the canvases' pixels for the cards, his place at
-the fence and both maps at the end, and check that those follow another tab's saves. The rest of the
-artwork has only been looked at, and the sounds haven't been listened to. No rule is left to a check
-at run time.
+model), where the list says that a tagged card is and its fate (against another), whether today's card
+is still in reach (against a search of the day's digs), saving a week and keeping its kind, the
+warning before a week is ended, the ranks and best scores, which move a click or a key makes, and all
+else that the page shows. The page tests read back its words and figures, and check that it fits from
+320 pixels up and at 844 by 390. They also read the canvases' pixels for the cards, which of them have
+tags, the praise for a fetch, his place at the fence and both maps at the end, and check that the
+canvases follow another tab's saves. The lettering on a buried card's tag and the rest of the artwork
+have only been looked at. The sounds haven't been listened to, and the words for a screen reader
+haven't been tried in one. No rule is left to a check at run time.
 
 ## The code
 
@@ -113,6 +119,7 @@ them. session.stet holds what the player is doing, saves.stet what's stored, and
 The page uses Stet's look, icons, dialog, tabs, toasts and shortcuts. It leaves out two parts:
 
 - extra/data_table, since the only figures in rows are the five under each map, which have to line up
-  with the holes that are drawn, and the five scores in the help.
+  with the holes that are drawn, and the five scores in the help. The tagged cards are a list of at
+  most four, with nothing to sort or filter.
 - widgets/tooltips, since the pointer rests on a hole while you think, and a quick popup would cover
   its cards. The eyes and Undo have a plain `title`.
