@@ -84,7 +84,7 @@ view FetchRules() {
   </p>
   <p>
     <b>"Choose your fetches."</b>
-    " One can cost more in sets than it earns, and Sunday's card ends the week in no set. A list"
+    " A card can cost more in sets than it earns, and one fetched on Sunday is in no set. A list"
     " shows where each tagged card is, the prompt reminds you of today's while you can still reach"
     " it, and the diary records how it went. The week's end gives sets and fetches apart. A fetch"
     " week has its own best scores, and its ranks start at {ranks} points."
