@@ -12,6 +12,12 @@ one has only been tried in Chromium.
     stet prove
     stet release        # writes the site to site/dist
 
+## Open question
+
+Should "Get it" do more for a card that lies under others? Its ticket gives that line a button, and
+says that a press takes one dig. But cards leave a hole in the reverse of the order they entered, so
+for now the press changes nothing, and the prompt says that the card is covered.
+
 ## How to play
 
 - **By day** you get three finds and four digs. Choose a card, Pretend or Dig up, and then a hole.
@@ -63,6 +69,15 @@ is another week. Like `dog`, `fetch` does nothing without `yard`.
   away, whichever came first. The diary records a fetch or a miss at each tag's nightfall, even for a
   card that had already gone. On a card's day, the prompt reminds you of it for as long as the digs
   that are left could still fetch it.
+- **Get it.** Each line of the list that says its card is in a hole has a "Get it" button, whatever
+  day the tag names. There are none from "Go to sleep" until dawn, or at the week's end. The key F
+  presses the button of the card that's due today, and does nothing if there's no such button.
+  - By day, a press is a Dig up at that hole, whichever tool is chosen.
+  - At midnight, it lifts the card, and you pick where it goes. Any other card that's lifted goes
+    back at no cost.
+  - A press gets that very card, or changes nothing, and then the prompt says why. You may have no
+    midnight moves left, your mouth may be full, or another card may lie on it. A card that's lifted
+    from the same hole would go back on top, so it's in the way too, and stays lifted.
 - **The week's end** gives the points for sets and for fetches apart, and each tag's fate. The ranks
   start at 0, 40, 80, 130 and 180 points, and in a plain week at 0, 30, 60, 90 and 130. Best scores
   are kept for each neighbor and kind of week.
