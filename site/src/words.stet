@@ -14,6 +14,8 @@ pub table excuse(refusal: Refusal) -> Str {
   :hole_empty   => "There's nothing in that hole."
   :same_hole    => "It's already there."
   :too_tired    => "You're too tired to move any more tonight."
+  :covered      => "That card is covered. Only a hole's top card can come out."
+  :under_lifted => "The card that you've lifted would go back on top of that one."
 }
 
 fn name_card(game: Game, card: Card) -> Text {
