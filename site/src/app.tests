@@ -3,9 +3,9 @@ import random
 import test_tabs { BrowserTab, TestColor, css, wait }
 import ./driver {
   days_of_bluffing, fetch_week, open_fetch_yard, open_with_save, open_yard, play_by_keys, pick,
-  pixel, prompt, sleep_through_raid,
+  pixel, prompt, saved_week, sleep_through_raid,
 }
-import ./rules/helpers { allowed_moves, bone_in_reach, idle_day, legendary_days }
+import ./rules/helpers { allowed_moves, bone_in_reach, idle_day, legendary_days, two_in_reach }
 import ./rules/neighbor { Neighbor }
 import ./rules/playthrough { Playthrough }
 import ./words { Motive }
@@ -107,6 +107,22 @@ test "the longest prompt and three waiting finds still fit a phone, either way u
   expect tab.count(css(".find")) == 3 and fits_on_its_side(tab)
   tab.resize(320, 640)
   expect tab.count(css(".tag")) == 2 and is_in_window(tab, ".tag, .tags li", 320.0, 1000.0)
+}
+
+test "the Get it buttons can be read and tapped on a phone, either way up" {
+  set_time_limit(120s)
+  (name, dig) = each(("Get the bone tagged Wednesday", "d1"), ("Get the sock tagged Friday", "d5"))
+  tab = open_with_save(fetch_week(two_in_reach))
+  tab.resize(844, 390)
+  expect fits_on_its_side(tab)
+  tab.resize(320, 640)
+  expect tab.texts(css(".tags button")) == ["Get it", "Get it"]
+  expect is_in_window(tab, ".tags button", 320.0, 1000.0)
+  expect not tab.overflows_horizontally(css("html, .tags, .tags li, .tags button"))
+  button = tab.bounding_box(name)
+  expect button.width >= 44.0 and button.height >= 24.0
+  tab.tap(name)
+  expect saved_week(tab) == fetch_week(two_in_reach + dig)
 }
 
 test "a score of three figures and four tags fit the narrowest phone" {

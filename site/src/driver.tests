@@ -42,7 +42,15 @@ pub fn play_by_keys(tab: BrowserTab, script: Str) {
   for key in script.replace(" ", "").replace(".", "s").chars { tab.press("{key}") }
 }
 
-pub fn tag_list(tab: BrowserTab) -> List<Text> { tab.texts(css(".tags li")) }
+// Each line's words, without its button's.
+pub fn tag_list(tab: BrowserTab) -> List<Text> {
+  tab.texts(css(".tags li")).map(line => line.replace("Get it", "").trim())
+}
+
+// The days of the lines that have a "Get it" button.
+pub fn days_with_button(tab: BrowserTab) -> List<Text> {
+  tab.texts(css(".tags li:has(button) .due"))
+}
 
 pub fn score(tab: BrowserTab) -> Int? { tab.texts(css(".score strong")).join("").to_int() }
 

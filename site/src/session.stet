@@ -3,6 +3,7 @@ import ./picture/motion { Motion }
 import ./playback { Cue }
 import ./rules/cards { Card }
 import ./rules/game { Dig, Game, Move, Refusal }
+import ./rules/getting { Press, press_for }
 import ./rules/playthrough { Playthrough }
 import ./rules/yard { Spot }
 import ./saves
@@ -62,6 +63,21 @@ fn pick_at_midnight(spot: Spot) {
   if @lifted == spot { return lift(none) }
   if @lifted is some(from) { return play(:carry(from, spot)) }
   if @latest.lift_refusal(spot) is some(why) { refuse(why) } else { lift(spot) }
+}
+
+// What a tagged card's "Get it" button would do, or none if it has no button.
+pub fn button_for(card: Card) -> Press? {
+  if @is_raid_playing { none } else { press_for(@latest, card, @lifted) }
+}
+
+pub fn get(card: Card) {
+  press = button_for(card) else return
+  if saves.catch_up() { return }
+  match press {
+    :dig_up(spot) => play(:dig(spot, :unearth))
+    :lift(spot) => lift(spot)
+    :refused(why) => refuse(why)
+  }
 }
 
 fn lift(spot: Spot?) {

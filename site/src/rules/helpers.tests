@@ -61,6 +61,9 @@ pub const bone_stolen = "q3 q2 q2 p5 s . "
 // It's Wednesday's dusk against Pepper. Your mouth is empty, and the tagged bone is alone in Poppy.
 pub const bone_in_reach = "q1 q2 q5 p4 s . p3 q2 w2 q5 s . q5 q4 q4 "
 
+// The same, but Pepper has stolen Sunday's sock. Friday's is on top in Iris.
+pub const two_in_reach = "q1 q2 q5 p4 s . p3 w4 w2 q2 s . q5 q4 q4 "
+
 // Each day of a week against Baron that fetches all but the golden bone.
 pub const legendary_days: List<Text> = [
   "w3 q1 q5 p4 32 s",

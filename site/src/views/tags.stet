@@ -2,11 +2,12 @@
 import ../rules/fetch { fate }
 import ../rules/game { Game }
 import ../rules/yard { Spot }
+import ../session
 import ../words
 
 pub view Tags(game: Game, lifted: Spot? = none) {
   if game.week.is_fetch() {
-    <section class="panel tags" aria-label="Tagged cards">
+    <section class="panel tags" aria-label="Tagged cards" tabindex="-1">
       <h3>"Tagged cards"</h3>
       <ul>
         for i, card in game.week.tagged_by(game.day) key i {
@@ -17,6 +18,15 @@ pub view Tags(game: Game, lifted: Spot? = none) {
           >
             <span class="due">{due.label}</span>
             <span>" " <b>{card.label()}</b> ": {words.whereabouts(game, card, lifted)}"</span>
+            if session.button_for(card) is not none {
+              <button
+                class="small"
+                aria-label="Get the {card.label()} tagged {due.label}"
+                on.click={session.get(card)}
+              >
+                "Get it"
+              </button>
+            }
           </li>
         }
       </ul>

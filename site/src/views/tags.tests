@@ -1,8 +1,10 @@
-import test_tabs { css, wait }
+import test_tabs { BrowserTab, css, wait }
 import ../driver {
-  fetch_week, open_fetch_yard, open_with_save, pick, play_by_keys, score, tag_list,
+  days_with_button, drawn_pile, fetch_week, miss_save, open_fetch_yard, open_with_save, pick, pile,
+  play_by_keys, prompt, saved_week, score, tag_list,
 }
-import ../rules/helpers { bone_in_reach, bone_stolen, idle_day }
+import ../rules/helpers { bone_in_reach, bone_stolen, idle_day, legendary_days, two_in_reach }
+import ../rules/yard { Spot }
 
 with test_tabs
 
@@ -58,4 +60,125 @@ test "a stolen card is still listed as stolen after its day" {
     "Friday sock: tidied away",
     "Saturday golden bone: waiting",
   ]
+}
+
+const get_bone = "Get the bone tagged Wednesday"
+
+fn heading(tab: BrowserTab) -> Text { tab.texts(css(".turn h2")).join("") }
+
+fn held(tab: BrowserTab) -> List<Text> { tab.texts(css(".face:not(.vacant)")) }
+
+test "a buried card gets a button, which a full mouth refuses at no cost" {
+  tab = open_fetch_yard()
+  expect days_with_button(tab) == []
+  pick(tab, [:poppy])
+  expect tab.texts(css(".tags button")) == ["Get it"]
+  tab.click(get_bone)
+  expect prompt(tab) == "Your mouth is full. It only holds two cards."
+  expect held(tab) == ["sock", "ball"] and pile(tab, :poppy) == "bone tagged Wednesday"
+  expect heading(tab) == "Monday morning dig 2 of 4"
+}
+
+test "by day a press digs the card up, whichever tool is chosen, and can be undone" {
+  set_time_limit(120s)
+  tab = open_fetch_yard()
+  play_by_keys(tab, "q1 q2 " + each("q", "p", "d"))
+  tab.click(get_bone)
+  expect saved_week(tab) == fetch_week("q1 q2 d1")
+  for _ in 0..2 {
+    expect tab.count(css(".mouth button")) == 2 and tab.name_of(css(".mouth .ball")) == "ball"
+    expect tab.name_of(css(".mouth .bone")) == "bone tagged Wednesday"
+    expect pile(tab, :poppy) == "empty" and heading(tab) == "Monday dusk dig 4 of 4"
+    expect tab.texts(css(".diary li"))[2] == "Dug up a bone at Poppy seen"
+    expect tag_list(tab) == ["Wednesday bone: in your mouth"] and days_with_button(tab) == []
+    tab.reload()
+  }
+
+  tab.click("Undo")
+  expect pile(tab, :poppy) == "bone tagged Wednesday" and tab.is_visible(get_bone)
+  expect heading(tab) == "Monday afternoon dig 3 of 4"
+}
+
+test "at midnight a press lifts the card, and from bedtime to dawn there's no button" {
+  set_time_limit(120s)
+  tab = open_with_save(fetch_week("q1 q2 q5 p4"))
+  tab.click(get_bone)
+  expect tag_list(tab) == ["Wednesday bone: lifted from Poppy"] and days_with_button(tab) == []
+  expect heading(tab) == "Midnight 2 moves left"
+  pick(tab, [:clover])
+  expect heading(tab) == "Midnight 1 move left"
+  tab.click(get_bone)
+  pick(tab, [:poppy])
+  tab.click(get_bone)
+  expect prompt(tab) == "You're too tired to move any more tonight."
+  expect heading(tab) == "Midnight 0 moves left" and held(tab) == []
+  expect saved_week(tab) == fetch_week("q1 q2 q5 p4 13 31")
+  tab.click("Go to sleep")
+  expect tab.is_visible("Shh…") and days_with_button(tab) == []
+  wait(5s)
+  expect prompt(tab) == "Pepper raided Tulip and found nothing." and days_with_button(tab) == []
+  tab.click("Wake up")
+  expect days_with_button(tab) == ["Wednesday"]
+}
+
+test "a press puts back another card that's lifted, at no cost" {
+  tab = open_with_save(fetch_week("q1 q2 q5 p4"))
+  pick(tab, [:iris])
+  expect held(tab) == ["ball"]
+  tab.click(get_bone)
+  expect tag_list(tab) == ["Wednesday bone: lifted from Poppy"]
+  expect heading(tab) == "Midnight 2 moves left" and tab.count(css(".face.ball")) == 0
+  wait(3s)
+  expect drawn_pile(tab, :iris) == ["ball"] and drawn_pile(tab, :poppy) == []
+}
+
+test "a press never takes the card that lies on the one you asked for" {
+  script = each("q1 q1", "q1 q1 q5 p4")
+  tab = open_with_save(fetch_week(script))
+  before = held(tab)
+  tab.click(get_bone)
+  expect prompt(tab) == "That card is covered. Only a hole's top card can come out."
+  expect held(tab) == before and saved_week(tab) == fetch_week(script)
+  expect tag_list(tab) == ["Wednesday bone: in Poppy, under 1 card"]
+}
+
+test "a refused press leaves a lifted card lifted, even one from the same hole" {
+  (spot, card, why) = each(
+    (Spot.poppy, "sock", "The card that you've lifted would go back on top of that one."),
+    (Spot.iris, "ball", "That card is covered. Only a hole's top card can come out."),
+  )
+  tab = open_with_save(fetch_week("q1 q1 q5 p4"))
+  pick(tab, [spot])
+  tab.click(get_bone)
+  expect prompt(tab) == why and held(tab) == [card] and heading(tab) == "Midnight 2 moves left"
+  pick(tab, [:clover])
+  expect pile(tab, :clover) == card
+}
+
+test "a press gets its own line's card, and the keys still work after it" {
+  tab = open_with_save(fetch_week(two_in_reach))
+  expect days_with_button(tab) == ["Wednesday", "Friday"]
+  tab.click("Get the sock tagged Friday")
+  expect tag_list(tab)
+    == ["Wednesday bone: missed", "Sunday sock: stolen", "Friday sock: in your mouth"]
+  expect tab.texts(css(".diary li"))[3] == "Dug up a sock at Iris"
+  expect days_with_button(tab) == [] and score(tab) == 6
+  expect tab.is_focused(css(".tags"))
+  tab.press("u")
+  expect saved_week(tab) == fetch_week(two_in_reach)
+}
+
+test "the week's end has no buttons" {
+  tab = open_with_save(fetch_week(legendary_days.join(" . ") + " .", neighbor: :baron))
+  expect tag_list(tab).size == 4 and days_with_button(tab) == []
+}
+
+// Here the press would be refused, dig or lift, and in the other tab the sock is on the bone.
+test "in a tab that has missed another's moves, a press only brings it up to date" {
+  tab = open_with_save(fetch_week(each("q1", "q1 q2", "q1 q2 q5 p4")))
+  miss_save(tab, fetch_week("q1 q1"))
+  tab.click(get_bone)
+  expect saved_week(tab) == fetch_week("q1 q1")
+  expect tag_list(tab) == ["Wednesday bone: in Poppy, under 1 card"]
+  expect prompt(tab) == "Pick a hole to bury the ball."
 }
