@@ -39,6 +39,15 @@ test "the help explains fetch in any week, and the primer only in a fetch week" 
   expect tab.has_text(css(".help"), "its ranks start at 0, 40, 80, 130, 180 points")
 }
 
+test "the help tells of Get it and its key" {
+  tab = open_fetch_yard()
+  tab.click("How to play")
+  expect tab.has_text(css(".help"), "Get it, in the list of tagged cards, digs that card up by day")
+  expect tab.has_text(css(".help"), "The key F presses the button of the card that's due today.")
+  tab.click(css(".help summary"))
+  expect tab.is_visible("Get the card that's due today")
+}
+
 table rule_behind(motive: Motive) -> Str {
   :fullest  => "the hole that he thinks is fullest"
   :tie      => "in a tie, the one that he noticed last"

@@ -4,7 +4,7 @@ import ./rules/game { Dig }
 import ./rules/yard { Spot }
 import ./session
 
-pub type Shortcut = pick(Spot) | choose(Dig) | carry_on | undo
+pub type Shortcut = pick(Spot) | choose(Dig) | get_due_card | carry_on | undo
 
 pub const commands: List<Command<Shortcut>> = [
   Command { id: :pick(:poppy), label: "Poppy", keys: "1" },
@@ -16,6 +16,7 @@ pub const commands: List<Command<Shortcut>> = [
   Command { id: :choose(:bury(1)), label: "Right card", keys: "w" },
   Command { id: :choose(:pretend), label: "Pretend", keys: "p" },
   Command { id: :choose(:unearth), label: "Dig up", keys: "d" },
+  Command { id: :get_due_card, label: "Get the card that's due today", keys: "f" },
   Command { id: :carry_on, label: "Sleep, or wake up", keys: "s" },
   Command { id: :undo, label: "Undo", keys: "u" },
 ]
@@ -30,9 +31,14 @@ pub fn press(event: KeyEvent) {
   match shortcut {
     :pick(spot) => session.pick_hole(spot)
     :choose(dig) => session.choose(dig)
+    :get_due_card => get_due_card()
     :carry_on => carry_on()
     :undo => session.undo()
   }
+}
+
+fn get_due_card() {
+  if session.game.week.wanted_on(session.game.day) is some(card) { session.get(card) }
 }
 
 fn carry_on() {

@@ -1,5 +1,9 @@
 import test_tabs { css, wait }
-import ./driver { open_yard, pile, prompt }
+import ./driver {
+  days_with_button, fetch_week, open_fetch_yard, open_with_save, open_yard, pile, play_by_keys,
+  prompt, saved_week, score, tag_list,
+}
+import ./rules/helpers { bone_stolen, idle_day, two_in_reach }
 
 with test_tabs
 
@@ -50,5 +54,63 @@ test "at each step of a night, the keys for the day's tools change nothing" {
       tab.press(command.keys)
       expect tab.screen() == before
     }
+  }
+}
+
+test "F fetches today's card though Pretend is chosen, and he sees that dig" {
+  set_time_limit(120s)
+  tab = open_fetch_yard()
+  play_by_keys(tab, two_in_reach)
+  expect score(tab) == 6 and tab.texts(css(".turn [aria-pressed=true]")) == ["Pretend"]
+  expect days_with_button(tab) == ["Wednesday", "Friday"]
+  tab.press("f")
+  expect score(tab) == 31 and tag_list(tab)[0] == "Wednesday bone: fetched"
+  expect tab.texts(css(".diary li"))[3] == "Dug up a bone at Poppy seen"
+  tab.press("s")
+  expect prompt(tab) == "Pepper raided Poppy and found nothing."
+}
+
+test "after a press of the wrong card's button, U and F fetch the right one" {
+  tab = open_with_save(fetch_week(two_in_reach))
+  tab.click("Get the sock tagged Friday")
+  play_by_keys(tab, "u f")
+  expect score(tab) == 31 and saved_week(tab) == fetch_week(two_in_reach + "d1")
+}
+
+test "F is refused as its button is, and leaves the chosen tool" {
+  script = "q1 q2 q5 p4 s . p3 w4 w2 q2 s ."
+  tab = open_with_save(fetch_week(script))
+  play_by_keys(tab, "p f")
+  expect prompt(tab).ends_with("Your mouth is full. It only holds two cards.")
+  expect tab.texts(css(".turn [aria-pressed=true]")) == ["Pretend"]
+  expect saved_week(tab) == fetch_week(script)
+}
+
+// No card is due, with one held or buried. Then the one that's due is held, stolen or missed, and
+// last he has raided.
+test "F does nothing unless today's card has a button" {
+  set_time_limit(120s)
+  script = each(
+    "",
+    "q1 q2",
+    idle_day.repeat(2),
+    bone_stolen + idle_day,
+    two_in_reach + "p3",
+    two_in_reach + "p3 s",
+  )
+  tab = open_with_save(fetch_week(script))
+  before = tab.screen()
+  tab.press("f")
+  expect tab.screen() == before and saved_week(tab) == fetch_week(script)
+}
+
+test "F does nothing in a plain week" {
+  set_time_limit(120s)
+  tab = open_fetch_yard(address: each("/?yard=7", "/?yard=7&dog=pepper"))
+  for script in ["", two_in_reach] {
+    play_by_keys(tab, script)
+    before = tab.screen()
+    tab.press("f")
+    expect tab.screen() == before
   }
 }

@@ -83,6 +83,12 @@ view FetchRules() {
     " another day or a midnight move. Undoing that dig takes back the fetch or the miss."
   </p>
   <p>
+    <b>"Get it,"</b>
+    " in the list of tagged cards, digs that card up by day, whichever tool is chosen, and lifts it"
+    " at midnight. It has to be on top of its hole, and your mouth needs room. The key F presses the"
+    " button of the card that's due today."
+  </p>
+  <p>
     <b>"Choose your fetches."</b>
     " A card can cost more in sets than it earns, and one fetched on Sunday is in no set. A list"
     " shows where each tagged card is, the prompt reminds you of today's while you can still reach"
