@@ -113,6 +113,8 @@ These are proved of the page, as far as the middle column says.
 |-|-|-|
 | He reacts alike to a pretence, a burial and a digging up. | On every frame of a dig, his gap, his height in it, his "!" and the place that he looks at are the same for all three. The "!" comes for just the digs that he sees (picture/reaction.stet). | Playing and painting those frames. Three of his pixels are compared through each kind of dig, in the light and in the shade. |
 | The shade shows what he can't see. | On every frame that has shade, it's cast from a gap that sees just the holes where the next dig would give him a clue. By day, the frame between moves always has it (picture/reaction.stet). | Painting the shade from that gap. The lawn at each hole and the eyes below it are compared with a table made by hand, in all six layouts, from all four gaps and at two widths. |
+| "Get it" gets that very card, or changes nothing. | The dig that a press chooses is allowed, and puts that card in your mouth. The hole that it lifts from has that card on top, and the card can go to any other hole with room. Before its nightfall, a tagged card with no twin that lies on top is never refused, if your mouth has room and you have a move left (rules/getting.stet). | That the page makes the chosen dig or lift, and that a refusal changes nothing but the prompt. Which other lines have a button, the reason that's given, and the key F. |
+| He learns from "Get it" what he would from a pretend dig, and nothing at midnight. | The dig that a press chooses leaves him the same clues as pretending at that hole. At midnight it never chooses a dig, and moving the lifted card gives no clue (rules/getting.stet). | That the page makes that dig or lift, and no other move. |
 | One tab doesn't save over moves that it has missed in another. | Every handler calls `saves.catch_up`, and hears that nothing was missed, before it saves the week in any way (app.stet). This rests on Stet's experimental model of pages. | That `catch_up` notices a missed save. Two tabs that save at almost the same moment can still lose a move, since browsers don't lock this storage. In Chromium, one was lost at 10 ms apart, and none at 50 ms. |
 
 These are only tested too: the deal, how each neighbor turns his clues into his map (against a plain
