@@ -66,6 +66,7 @@ pub proof fn a_fair_press_is_never_refused(
     press == some(:lift(spot))
   }
 
+  // The one copy is on top of this pile, so it can't be anywhere else.
   spec pile = game.stash.hole(spot).cards
   prove copies_in(pile, card) == 1
   prove pile.find(card) == pile.size - 1
