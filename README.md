@@ -84,8 +84,8 @@ is another week. Like `dog`, `fetch` does nothing without `yard`.
 
 ## The rules that it keeps
 
-These are proved for every game and move. Making a move is proved never to panic. The proofs about
-other code, such as the score, undo and the picture, cover the calls that return.
+These are proved for every game and move. Making a move is also proved never to crash. That isn't
+proved of the other code, such as the score, undo and the picture.
 
 | Rule | In site/src/rules |
 |-|-|
@@ -95,38 +95,46 @@ other code, such as the score, undo and the picture, cover the calls that return
 | He learns only where the digs in his line of sight were, and how many cards his own raids found and left. | game, yard |
 | He chooses his raid from those clues alone. With the same clues, the same dog raids the same hole, whatever the holes hold. | game, secrecy |
 | A pretend dig gives him just the same clue as a real one. A hidden dig or a midnight move gives none. | secrecy |
-| He raids a hole that's fullest on his map. A tie goes to the one that the map marks as freshest, or with no hunch at all, as stalest. While he has any hunch, he never raids a hole that he has no clue about. A dig that he has seen since his last raid always gives him a hunch, and just after a raid he knows how many cards he left. | neighbor, fairness |
+| He raids a hole that's fullest on his map. In a tie it's the one that the map marks with the latest clue, or if he has no hunch at all, the oldest. | neighbor |
+| If he has seen a dig since his last raid, he has a hunch. While he has one, he never raids a hole that he has neither seen dug nor raided. Just after a raid, he knows how many cards he left. | neighbor, fairness |
 | A week has seven days. Each has exactly four digs, then at most two midnight moves, and then one raid, which takes the top two cards, or as many as there are. | game, fairness |
 | Your mouth never holds more than two cards, or a hole more than seven. | stash, hole |
 | A dig by day is refused only for want of a card or of room. So is each of a night's two moves from one hole to another. A refused move changes nothing, and there's always a move until the week is over. | fairness, game |
 | The score counts every set in every hole once, at the points given above, and 25 points for each fetch. It counts nothing else. | scoring, stash, game |
 | A tag earns 25 points exactly when its card is in your mouth at its day's nightfall, and never twice. No later move takes them away. | game, tagging |
-| Only the first finds of Monday to Thursday are tagged. Each tag names a different day, at least two days after its find, so no other card can stand in for it. Which schedule a yard gets is only tested. | week, tagging |
+| Only the first finds of Monday to Thursday are tagged. Each tag names a different day, at least two days after its find, so no other card can stand in for it. | week, tagging |
 | Tags tell him nothing, and move no card. The same yard, dog and moves give the same finds, mouth, piles, clues, raids and refusals, with fetch or without. | tagging |
 | The diary has a true entry for each dig and midnight move, and says "seen" just when he got a clue. Its lines on fetches and misses are only tested. | game, secrecy |
 | Each night is recorded with its diary, the map that he really used, the holes as they really were and the cards that he really took. The record never changes, and the week's end takes that night's two maps from it. | secrecy, game, review |
 | Undo takes back exactly the last dig or midnight move, and the game is then as it was before that move. It never takes back going to sleep or waking, and so never a raid. | playthrough |
 
-These are proved of the page, as far as the middle column says.
+These rules of the page are proved only in part.
 
 | Rule | Proved | Only tested |
 |-|-|-|
 | He reacts alike to a pretence, a burial and a digging up. | On every frame of a dig, his gap, his height in it, his "!" and the place that he looks at are the same for all three. The "!" comes for just the digs that he sees (picture/reaction.stet). | Playing and painting those frames. Three of his pixels are compared through each kind of dig, in the light and in the shade. |
 | The shade shows what he can't see. | On every frame that has shade, it's cast from a gap that sees just the holes where the next dig would give him a clue. By day, the frame between moves always has it (picture/reaction.stet). | Painting the shade from that gap. The lawn at each hole and the eyes below it are compared with a table made by hand, in all six layouts, from all four gaps and at two widths. |
-| "Get it" gets that very card, or changes nothing. | The dig that a press chooses is allowed, and puts that card in your mouth. The hole that it lifts from has that card on top, and the card can go to any other hole with room. Before its nightfall, a tagged card with no twin that lies on top is never refused, if your mouth has room and you have a move left (rules/getting.stet). | That the page makes the chosen dig or lift, and that a refusal changes nothing but the prompt. Which other lines have a button, the reason that's given, and the key F. |
-| He learns from "Get it" what he would from a pretend dig, and nothing at midnight. | The dig that a press chooses leaves him the same clues as pretending at that hole. At midnight it never chooses a dig, and moving the lifted card gives no clue (rules/getting.stet). | That the page makes that dig or lift, and no other move. |
-| One tab doesn't save over moves that it has missed in another. | Every handler calls `saves.catch_up`, and hears that nothing was missed, before it saves the week in any way (app.stet). This rests on Stet's experimental model of pages. | That `catch_up` notices a missed save. Two tabs that save at almost the same moment can still lose a move, since browsers don't lock this storage. In Chromium, one was lost at 10 ms apart, and none at 50 ms. |
+| "Get it" gets that very card, or changes nothing. He learns from it what he would from a pretend dig, and nothing at midnight. | By day, the dig that a press chooses puts that card in your mouth, and gives him the same clue as a pretence there. At midnight a press never digs. It chooses a hole with that card on top, and the card can go unseen to any other hole with room (rules/getting.stet). | That the page makes that dig or lift and no other move, and that a refusal changes only the prompt. The key F. |
+| "Get it" isn't refused without cause. | Until its nightfall, a tagged card on top of its hole is never refused, if your mouth has room and you have a dig or a move left. That leaves out a card under one that you've lifted, which is refused though the list says "on top" (rules/getting.stet). | Which lines show a button, and the reason that's given for a refusal. |
+| One tab doesn't save over moves that it has missed in another. | The page never saves the week until it has looked for another tab's moves, and found none (app.stet). This rests on Stet's experimental model of pages. | That the look (`saves.catch_up`) notices a missed save. Two tabs that save at almost the same moment can still lose a move, since browsers don't lock this storage. In Chromium, one was lost at 10 ms apart, and none at 50 ms. |
 
-These are only tested too: the deal, how each neighbor turns his clues into his map (against a plain
-model), where the list says that a tagged card is and its fate (against another), whether today's card
-is still in reach (against a search of the day's digs), saving a week and keeping its kind, the
-warning before a week is ended, the ranks and best scores, which move a click or a key makes, and all
-else that the page shows. The page tests read back its words and figures, and check that it fits from
-320 pixels up and at 844 by 390. They also read the canvases' pixels for the cards, which of them have
-tags, the praise for a fetch, his place at the fence and both maps at the end, and check that the
-canvases follow another tab's saves. The lettering on a buried card's tag and the rest of the artwork
-have only been looked at. The sounds haven't been listened to, and the words for a screen reader
-haven't been tried in one. No rule is left to a check at run time.
+These are only tested too:
+
+- The deal, and which schedule of tags a yard gets.
+- That a week has the yard and the dog that you chose, and has tags just if it's a fetch week.
+- How each neighbor turns his clues into his map, including which clue it marks as the latest. This is
+  compared with a plain model.
+- Where the list says that a tagged card is, and its fate, which are compared with another model.
+- Whether today's card is still in reach, which is compared with a search of the day's digs.
+- Saving a week, the warning before one is ended, the ranks and the best scores.
+- Which move a click or a key makes, and all else that the page shows.
+
+The page tests read back its words and figures, and check that it fits widths from 320 pixels up, and
+a screen of 844 by 390. They also read the canvases' pixels for the cards, which of them have tags, the
+praise for a fetch, his place at the fence and both maps at the end, and check that the canvases follow
+another tab's saves. The lettering on a buried card's tag and the rest of the artwork have only been
+looked at. The sounds haven't been listened to, and the words for a screen reader haven't been tried in
+one. No rule is left to a check at run time.
 
 ## The code
 
