@@ -49,3 +49,69 @@ All of it was on the built site, in Chromium.
 - Yards 0, -1, 2^53 + 1, both ends of 64 bits, and some that aren't whole numbers or don't fit.
 
 No screen reader, real phone or other browser was tried, and the sounds weren't listened to.
+
+## 2027-01-08, a second look at the same code
+
+Two bugs, both on small screens. The first can cost a player the week. The code hasn't changed since
+the review above, so its bug and its questions still stand.
+
+### Bug: "New week" can open with its warning out of sight
+
+- **Input.** On a touch screen of 320 by 568, open `/?yard=7` and tap Poppy. Tap "New week", and then
+  Pepper.
+- **Right answer.** "This ends the week that you're playing" is in view when the dialog opens.
+  README.md says that there's a warning before a week is ended, and that the page fits widths from 320
+  pixels up.
+- **What it did.** The dialog opened already scrolled to its end, showing the three dogs and Cancel.
+  Its heading, the warning and the "Play fetch" switch were above its top edge. The tap on Pepper
+  replaced the saved week, and neither Undo nor a reload brought it back.
+
+The warning is also wholly hidden at 360 by 560, 568 by 320, 640 by 360 and 802 by 293, and with a
+mouse at 640 by 325, which is a laptop's window at 200% zoom. With a best score on show, it's hidden at
+750 by 340 and 667 by 331 too. It's in view at 360 by 640, 390 by 664 and 844 by 390.
+
+### Bug: on a short screen, the holes' names run over the lowest cards
+
+- **Input.** Play the ticket's case 5 up to F, on a touch screen of 802 by 293. That's about what a
+  phone on its side has left under the browser's bars.
+- **Right answer.** The piles and the names can both be read, as at 844 by 390. README.md says that a
+  phone on its side shows the whole piles and the tools without scrolling.
+- **What it did.** Each name was printed across the lower half of its hole's bottom card, cream on a
+  pale card, so four of the five were hard to read. The tools ended 311 pixels down, so their last 18
+  pixels were off the screen, though they could still be tapped.
+
+Unlike the first review's bug, this is in the layout that has the yard and the tools side by side.
+
+### For the owner to decide
+
+Each was seen, and neither is counted as a bug.
+
+1. **Should the eyes be readable in high contrast?** With forced colors and a light theme, open
+   `/?yard=7&dog=baron&fetch=1`. The eyes for the day's later digs are thin black lines on dark brown
+   soil, and can hardly be seen. The eye for the next dig is clear.
+2. **Should a link's dog be read in any case?** `/?yard=7&dog=Baron`, spelled as the page spells him,
+   gives Biscuit without a word. "Share it" writes the name in lower case, so only a typed link is hit.
+
+### What was tried
+
+All of it was on the built site, in Chromium, and nothing else went wrong.
+
+- 45 random plain weeks, about 2,700 steps, against all three dogs. 157 moves were refused at a full
+  hole, and three of the weeks played each raid in full. A separate model agreed on the piles, mouth,
+  score and raids, and at the end on the deck, the rank, the best scores, and each night's figures and
+  reason. In another week a hunch of eight was shown as README.md says.
+- "New week" at about 30 sizes. Double taps on it, on a dog, and on "Play again", "Retry this yard",
+  "Go back to it", "Let's dig" and "See what he was thinking".
+- A whole week by Tab, Enter and Space, the number pad, digits that need Shift, keys behind "New week",
+  and keys at the week's end.
+- The help, a new week and another tab's moves during a raid. Best scores from two tabs, one of which
+  had been frozen. Refused moves in a link's tab, and another tab's muting and reloading beside it.
+- Storage that the browser blocks, which warns and plays on. Damaged best scores, an unknown dog or
+  impossible moves in a save, and links with extra or repeated parts.
+- Pictures in dark mode and high contrast, and turning the phone at the week's end.
+- The notes that are played, as sent to the browser. A pretence has the same as a burial that adds no
+  points, a raid's result waits for its picture, and muting lasts through a reload.
+- 31 weeks without a reload. The page's elements and listeners didn't grow, and its heap stayed under
+  6 MB.
+
+No screen reader, real phone or other browser was tried, and the sounds weren't listened to.
