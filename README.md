@@ -12,12 +12,6 @@ one has only been tried in Chromium.
     stet prove
     stet release        # writes the site to site/dist
 
-## Open question
-
-Should "Get it" do more for a card that lies under others? Its ticket gives that line a button, and
-says that a press takes one dig. But cards leave a hole in the reverse of the order they entered, so
-for now the press changes nothing, and the prompt says that the card is covered.
-
 ## How to play
 
 - **By day** you get three finds and four digs. Choose a card, Pretend or Dig up, and then a hole.
