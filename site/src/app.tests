@@ -2,8 +2,8 @@ import json
 import random
 import test_tabs { BrowserTab, TestColor, css, wait }
 import ./driver {
-  days_of_bluffing, fetch_week, open_fetch_yard, open_with_save, open_yard, play_by_keys, pick,
-  pixel, prompt, saved_week, sleep_through_raid,
+  days_of_bluffing, fetch_week, is_within, open_fetch_yard, open_with_save, open_yard, play_by_keys,
+  pick, pixel, prompt, saved_week, sleep_through_raid, window_of,
 }
 import ./rules/helpers { allowed_moves, bone_in_reach, idle_day, legendary_days, two_in_reach }
 import ./rules/neighbor { Neighbor }
@@ -75,18 +75,9 @@ test "on a narrow phone, the next find stays on the screen" {
   expect find.x + find.width <= 320.0
 }
 
-fn is_in_window(tab: BrowserTab, selector: Str, width: F64, height: F64) -> Bool {
-  tab.bounding_boxes(css(selector)).all(
-    box => 0.0 <= box.x
-      and box.x + box.width <= width
-      and 0.0 <= box.y
-      and box.y + box.height <= height
-  )
-}
-
 // The canvas always holds the whole picture, from the fence down to the bottom cards.
 fn fits_on_its_side(tab: BrowserTab) -> Bool {
-  is_in_window(tab, "#yard, .forecast, .turn, .turn button, .face, .top button", 844.0, 390.0)
+  is_within(tab, "#yard, .forecast, .turn, .turn button, .face, .top button", window_of(844, 390))
     and not tab.bounding_box(css("#yard")).overlaps(tab.bounding_box(css(".turn")))
     and not tab.overflows_horizontally(css("html, .turn"))
 }
@@ -106,7 +97,7 @@ test "a phone on its side shows the yard, your mouth and the tools all at once" 
   }
 
   tab.click("New week")
-  expect is_in_window(tab, "dialog input, dialog button", 844.0, 390.0)
+  expect is_within(tab, "dialog input, dialog button", window_of(844, 390))
 }
 
 test "the longest prompt and three waiting finds still fit a phone, either way up" {
@@ -115,7 +106,7 @@ test "the longest prompt and three waiting finds still fit a phone, either way u
   tab.resize(844, 390)
   expect tab.count(css(".find")) == 3 and fits_on_its_side(tab)
   tab.resize(320, 640)
-  expect tab.count(css(".tag")) == 2 and is_in_window(tab, ".tag, .tags li", 320.0, 1000.0)
+  expect tab.count(css(".tag")) == 2 and is_within(tab, ".tag, .tags li", window_of(320, 1000))
 }
 
 test "the Get it buttons can be read and tapped on a phone, either way up" {
@@ -126,7 +117,7 @@ test "the Get it buttons can be read and tapped on a phone, either way up" {
   expect fits_on_its_side(tab)
   tab.resize(320, 640)
   expect tab.texts(css(".tags button")) == ["Get it", "Get it"]
-  expect is_in_window(tab, ".tags button", 320.0, 1000.0)
+  expect is_within(tab, ".tags button", window_of(320, 1000))
   expect not tab.overflows_horizontally(css("html, .tags, .tags li, .tags button"))
   button = tab.bounding_box(name)
   expect button.width >= 44.0 and button.height >= 24.0

@@ -1,6 +1,6 @@
 // Steps that the page tests share.
 import json
-import test_tabs { BrowserTab, TestColor, css, open_blank_tab, open_tab, wait }
+import test_tabs { BoundingBox, BrowserTab, TestColor, css, open_blank_tab, open_tab, wait }
 import ./rules/game { Move }
 import ./rules/helpers { moves_from }
 import ./rules/neighbor { Neighbor }
@@ -64,6 +64,36 @@ pub fn open_with_save(saved: Playthrough, address: Str = "/") -> BrowserTab {
   tab.set_frame_rate(1)
   tab.visit(address)
   tab
+}
+
+pub type Pointer = finger | mouse
+
+// A tab with no page yet. Motion is reduced, so that a raid is over at once.
+pub fn open_screen(pointer: Pointer, width: Int, height: Int) -> BrowserTab {
+  tab = open_blank_tab()
+  if pointer == :finger { tab.add_touch_screen() }
+  tab.resize(width, height)
+  tab.set_frame_rate(1)
+  tab.set_reduced_motion(true)
+  tab
+}
+
+pub fn press_with(tab: BrowserTab, pointer: Pointer, target: Str) {
+  if pointer == :finger { tab.tap(target) } else { tab.click(target) }
+}
+
+pub fn window_of(width: Int, height: Int) -> BoundingBox {
+  BoundingBox { x: 0.0, y: 0.0, width: F64(width), height: F64(height) }
+}
+
+// Whether each match lies wholly inside `frame`. The test fails if there are none.
+pub fn is_within(tab: BrowserTab, selector: Str, frame: BoundingBox) -> Bool {
+  tab.bounding_boxes(css(selector)).all(
+    box => frame.x <= box.x
+      and box.x + box.width <= frame.x + frame.width
+      and frame.y <= box.y
+      and box.y + box.height <= frame.y + frame.height
+  )
 }
 
 // Another tab saves this while this one is frozen, and so can't hear of it.

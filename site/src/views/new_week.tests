@@ -1,6 +1,8 @@
-import test_tabs { css }
+import json
+import test_tabs { BrowserTab, css }
 import ../driver {
-  careless_monday, open_yard, pile, play_tidy_week, fetch_week, open_with_save, saved_week,
+  careless_monday, open_yard, pile, play_tidy_week, fetch_week, open_with_save, saved_week, Pointer,
+  days_of_bluffing, is_within, open_screen, press_with, window_of,
 }
 import ../rules/helpers { idle_day }
 
@@ -54,4 +56,59 @@ test "a fetch week is shared and retried as one" {
   expect (tab.copied() else "").ends_with("/?yard=7&dog=pepper&fetch=1")
   tab.click("Retry this yard")
   expect saved_week(tab) == fetch_week("")
+}
+
+// The heading, the warning and the switch are on the screen, and not past the dialog's edge.
+fn is_warning_in_view(tab: BrowserTab, width: Int, height: Int) -> Bool {
+  tab.texts(css("dialog h2, dialog .danger, dialog label"))
+      == ["Who lives next door?", "This ends the week that you're playing.", "Play fetch"]
+    and is_within(tab, "dialog", window_of(width, height))
+    and is_within(tab, "dialog :is(h2, .danger, label, input)", tab.bounding_box(css("dialog")))
+}
+
+test "on a small phone New week shows its warning, Enter calls it off, and Baron can be reached" {
+  set_time_limit(120s)
+  tab = open_screen(:finger, 320, 568)
+  tab.visit("/?yard=7")
+  tab.tap(css(".hole.poppy"))
+  tab.tap("New week")
+  expect is_warning_in_view(tab, 320, 568)
+  tab.press("enter")
+  expect not tab.is_visible("Who lives next door?")
+  expect saved_week(tab).seed == 7 and pile(tab, :poppy) == "bone"
+  expect tab.texts(css(".turn h2")) == ["Monday morning dig 2 of 4"]
+  tab.tap("New week")
+  tab.scroll_by(css("dialog"), 0.0, 600.0)
+  expect is_within(tab, "[aria-label=Baron]", tab.bounding_box(css("dialog")))
+  tab.tap("Baron")
+  expect tab.is_visible("Baron, next door") and saved_week(tab).moves == []
+}
+
+test "on a short screen New week shows its warning" {
+  set_time_limit(120s)
+  (pointer, width, height) = each(
+    (Pointer.finger, 568, 320),
+    (Pointer.finger, 640, 360),
+    (Pointer.finger, 802, 293),
+    (Pointer.mouse, 640, 325),
+  )
+  tab = open_screen(pointer, width, height)
+  tab.visit("/?yard=7")
+  press_with(tab, pointer, css(".hole.poppy"))
+  press_with(tab, pointer, "New week")
+  expect is_warning_in_view(tab, width, height)
+}
+
+test "a best score doesn't push the warning out of sight" {
+  set_time_limit(120s)
+  tab = open_screen(:finger, 750, 340)
+  var week = days_of_bluffing(7)
+  _ = week.moves.pop()
+  tab.store(:local, "week", json.encode(week))
+  tab.visit("/")
+  for target in ["See what he was thinking", "Retry this yard", css(".hole.poppy"), "New week"] {
+    tab.tap(target)
+  }
+
+  expect tab.texts(css(".badge")) == ["Your best: 0"] and is_warning_in_view(tab, 750, 340)
 }
