@@ -1,8 +1,8 @@
 import json
 import test_tabs { BrowserTab, css }
 import ../driver {
-  careless_monday, open_yard, pile, play_tidy_week, fetch_week, open_with_save, saved_week, Pointer,
-  days_of_bluffing, is_within, open_screen, press_with, window_of,
+  careless_monday, miss_save, open_yard, pile, play_tidy_week, fetch_week, open_with_save,
+  saved_week, Pointer, days_of_bluffing, is_within, open_screen, press_with, window_of,
 }
 import ../rules/helpers { idle_day }
 
@@ -111,4 +111,41 @@ test "a best score doesn't push the warning out of sight" {
   }
 
   expect tab.texts(css(".badge")) == ["Your best: 0"] and is_warning_in_view(tab, 750, 340)
+}
+
+// The sizes are the least that's promised, and those on each side of a change in the layout.
+test "on any screen, New week opens with its warning in view while there's a week to lose" {
+  set_time_limit(240s)
+  pointer = each(Pointer.finger, Pointer.mouse)
+  tab = open_screen(pointer, 320, 290)
+  tab.store(:local, "week", json.encode(days_of_bluffing(1)))
+  tab.store(:local, "best", `{"by_neighbor":[["biscuit",112],["pepper",112],["baron",112]]}`)
+
+  // The week is either open, or set aside for a link's.
+  tab.visit(each("/", "/?yard=8"))
+  for width in [320, 567, 568, 639, 640, 833] {
+    for height in [290, 480, 481] {
+      tab.resize(width, height)
+      press_with(tab, pointer, "New week")
+      expect tab.count(css(".badge")) == 3 and is_warning_in_view(tab, width, height)
+      tab.press("escape")
+    }
+  }
+}
+
+test "if another tab gives you a week to lose while you're down at the dogs, the warning shows" {
+  set_time_limit(120s)
+  tab = open_screen(:finger, 320, 290)
+  tab.visit("/")
+  tab.tap("New week")
+  tab.scroll_by(css("dialog"), 0.0, 600.0)
+  expect tab.count(css("dialog .danger")) == 0
+  if each(false, true) {
+    tab.store(:local, "week", json.encode(days_of_bluffing(1)))
+  } else {
+    miss_save(tab, days_of_bluffing(1))
+    tab.tap("Baron")
+  }
+
+  expect is_warning_in_view(tab, 320, 290) and saved_week(tab) == days_of_bluffing(1)
 }
