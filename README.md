@@ -39,8 +39,16 @@ missed another's moves, your next move, undo or new week there only brings it up
 A move takes effect at once, and the picture follows. For about a second after a dig, the lawn has no
 light or shade, while the eyes already show the next dig's.
 
-A phone on its side shows the fence, the whole piles, their eyes, your mouth and the tools without
-scrolling. A screen reader gets each hole's cards, their tags, and its eyes for the rest of the day.
+### What's in view
+
+Sizes are in pixels, width by height.
+
+- **"New week"** opens with its heading, any warning and the "Play fetch" switch in view, on any
+  screen of at least 320 by 290. You may have to scroll to a dog, and Enter at once calls it off. If
+  another tab changes the week meanwhile, the dialog goes back to its top.
+- **A phone on its side** shows the fence, the whole piles, their eyes, your mouth and the tools
+  without scrolling.
+- **A screen reader** gets each hole's cards, their tags, and its eyes for the rest of the day.
 
 ### Play fetch
 

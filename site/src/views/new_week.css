@@ -1,3 +1,5 @@
+h2 { outline: none; }
+
 .kind { margin-top: 0.75rem; }
 .kind label { font-weight: 700; }
 
@@ -9,7 +11,7 @@ small { display: block; margin-top: 0.2rem; font-weight: 400; }
 .link-warning { display: flex; align-items: center; justify-content: space-between; gap: 0.5rem; margin: 0 0 0.5rem; padding-block: 0.4rem; }
 .link-warning button { flex: none; }
 
-/* The switch would be scrolled out of sight, above a column of dogs. */
+/* A short screen has more room for a row of dogs than for a column. */
 @media (max-height: 30rem) and (min-width: 40rem) {
   .week-chooser { width: min(50rem, 100vw - 1rem); max-width: none; padding-block: 0.75rem; }
   .dogs { grid-template-columns: repeat(3, 1fr); }

@@ -16,8 +16,16 @@ pub view NewWeek(on.close) {
     if session.begin(saves.fresh(neighbor, is_fetch: @is_fetch)) { on.close() }
   }
 
-  <dialog.Dialog class="week-chooser" aria-label="New week" on.close={on.close()}>
-    <h2>"Who lives next door?"</h2>
+  // Another tab can give you a week to lose while you're down at the dogs.
+  task show_warning {
+    restart on saves.current
+
+    Window.scroll("week-chooser", 0, 0)
+  }
+
+  <dialog.Dialog id="week-chooser" class="week-chooser" aria-label="New week" on.close={on.close()}>
+    // A dialog opens scrolled to its focus, so that starts at the top. Enter there is a Cancel.
+    <h2 tabindex="-1" autofocus on.keydown.enter.prevent={on.close()}>"Who lives next door?"</h2>
     if saves.current.is_under_way() or saves.is_week_set_aside {
       <p class="danger">"This ends the week that you're playing."</p>
     }
@@ -49,7 +57,7 @@ pub view NewWeek(on.close) {
         </button>
       }
     </div>
-    <footer><button autofocus on.click={on.close()}>"Cancel"</button></footer>
+    <footer><button on.click={on.close()}>"Cancel"</button></footer>
   </dialog.Dialog>
 }
 
