@@ -1,13 +1,10 @@
 import json
-import random
 import test_tabs { BrowserTab, TestColor, css, wait }
 import ./driver {
   days_of_bluffing, fetch_week, is_within, open_fetch_yard, open_with_save, open_yard, play_by_keys,
-  pick, pixel, prompt, saved_week, sleep_through_raid, window_of,
+  pick, pixel, prompt, random_play, saved_week, sleep_through_raid, window_of,
 }
-import ./rules/helpers { allowed_moves, bone_in_reach, idle_day, legendary_days, two_in_reach }
-import ./rules/neighbor { Neighbor }
-import ./rules/playthrough { Playthrough }
+import ./rules/helpers { bone_in_reach, idle_day, legendary_days, two_in_reach }
 import ./words { Motive }
 
 with test_tabs
@@ -146,18 +143,6 @@ test "muting lasts through a reload" {
   tab.reload()
   tab.click("Unmute")
   expect tab.is_visible("Mute")
-}
-
-// It stops early if the week ends.
-fn random_play(seed: Int, moves: Int, is_fetch: Bool) -> Playthrough {
-  var playthrough = Playthrough { seed, neighbor: Neighbor.all[seed % 3], is_fetch }
-  var rng = random.new(seed), game = playthrough.replay()
-  while playthrough.moves.size < moves and rng.choice(allowed_moves(game)) is some(move) {
-    expect game.play(move)
-    playthrough.moves.push(move)
-  }
-
-  playthrough
 }
 
 // Some colors from each canvas that shows. A map's are at his face and each hole's lowest card.

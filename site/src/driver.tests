@@ -1,8 +1,9 @@
 // Steps that the page tests share.
 import json
+import random
 import test_tabs { BoundingBox, BrowserTab, TestColor, css, open_blank_tab, open_tab, wait }
 import ./rules/game { Move }
-import ./rules/helpers { moves_from }
+import ./rules/helpers { allowed_moves, moves_from }
 import ./rules/neighbor { Neighbor }
 import ./rules/playthrough { Playthrough }
 import ./rules/yard { Spot }
@@ -28,6 +29,18 @@ pub fn days_of_bluffing(days: Int, neighbor: Neighbor = :biscuit) -> Playthrough
 // Yard 7 as a fetch week. rules/helpers.tests gives its tags, and says how scripts are written.
 pub fn fetch_week(script: Str, neighbor: Neighbor = :pepper) -> Playthrough {
   Playthrough { seed: 7, neighbor, is_fetch: true, moves: moves_from(script) }
+}
+
+// It stops early if the week ends.
+pub fn random_play(seed: Int, moves: Int, is_fetch: Bool) -> Playthrough {
+  var playthrough = Playthrough { seed, neighbor: Neighbor.all[seed % 3], is_fetch }
+  var rng = random.new(seed), game = playthrough.replay()
+  while playthrough.moves.size < moves and rng.choice(allowed_moves(game)) is some(move) {
+    expect game.play(move)
+    playthrough.moves.push(move)
+  }
+
+  playthrough
 }
 
 // Motion is reduced, so that a raid is over at once.

@@ -1,9 +1,12 @@
 // What's in view on a small screen. These need Chromium, which lays the page out.
+import json
 import test_tabs { BrowserTab, css }
 import ./driver {
-  Pointer, is_within, open_screen, play_by_keys, press_with, prompt, score, window_of,
+  Pointer, days_of_bluffing, fetch_week, is_within, open_screen, play_by_keys, press_with, prompt,
+  random_play, score, window_of,
 }
-import ./rules/helpers { two_in_reach }
+import ./rules/helpers { idle_day, legendary_days, two_in_reach }
+import ./rules/playthrough { Playthrough }
 
 with test_tabs
 
@@ -45,4 +48,65 @@ test "a small phone on its side shows a fetch, the night and the next dawn" {
   press_with(tab, pointer, "Wake up")
   expect tab.count(css(".face.bone")) == 2 and tab.texts(css(".find")) == ["bone", "ball"]
   expect shows_whole_move(tab, 568, 320)
+}
+
+// The corners of the sizes that are promised, and each side of the widths where the layout changes.
+const sideways_sizes: List<(Int, Int)> = [
+  (568, 290),
+  (568, 430),
+  (639, 290),
+  (640, 290),
+  (833, 290),
+  (1600, 290),
+  (1600, 430),
+]
+
+// No prompt is longer than this one, which names a golden card that's tagged Wednesday twice over.
+// Three finds are waiting too.
+fn wordiest_dusk() -> Playthrough {
+  var week = fetch_week(idle_day.repeat(2) + "p5 p5 p5")
+  loop {
+    held = week.replay().stash.mouth[0]
+    if held.is_golden and held.tag == :wednesday { return week }
+    week.seed += 1
+  }
+}
+
+test "on any screen on its side, and at any point in the week, the whole move is in view" {
+  set_time_limit(240s)
+  tab = open_fetch_link(each(Pointer.finger, Pointer.mouse), 568, 290)
+
+  // The last raid has the longest button, and a score of three figures.
+  weeks = [wordiest_dusk(), fetch_week(legendary_days.join(" . "), neighbor: :baron)]
+    + [0, 4, 7, 11, 19, 26, 33].map(moves => random_play(moves, moves, moves % 2 == 1))
+  for week in weeks {
+    tab.store(:local, "week", json.encode(week))
+    for (width, height) in sideways_sizes {
+      tab.resize(width, height)
+      expect shows_whole_move(tab, width, height)
+    }
+  }
+}
+
+test "a link's warning can only push the tools out of view, and only under 390 high" {
+  set_time_limit(120s)
+  tab = open_screen(each(Pointer.finger, Pointer.mouse), 568, 290)
+  tab.store(:local, "week", json.encode(days_of_bluffing(1)))
+  tab.visit("/?yard={wordiest_dusk().seed}&fetch=1")
+  for width in [568, 639, 640, 833] {
+    tab.resize(width, 290)
+    expect is_within(tab, ".link-warning, {yard_and_mouth}", window_of(width, 290))
+    tab.resize(width, 390)
+    expect tab.is_visible("Go back to it") and shows_whole_move(tab, width, 390)
+  }
+}
+
+test "a week that's begun from further down the page starts in view" {
+  set_time_limit(120s)
+  tab = open_screen(:finger, 568, 290)
+  tab.store(:local, "week", json.encode(fetch_week(idle_day.repeat(7))))
+  tab.visit("/")
+  tab.scroll_by(css(".verdict"), 0.0, 100.0)
+  for target in each("Retry this yard", "Play again,Baron").split(',') { tab.tap(target) }
+  expect shows_whole_move(tab, 568, 290)
 }
