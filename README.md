@@ -46,8 +46,11 @@ Sizes are in pixels, width by height.
 - **"New week"** opens with its heading, any warning and the "Play fetch" switch in view, on any
   screen of at least 320 by 290. You may have to scroll to a dog, and Enter at once calls it off. If
   another tab changes the week meanwhile, the dialog goes back to its top.
-- **A phone on its side** shows the fence, the whole piles, their eyes, your mouth and the tools
-  without scrolling.
+- **A phone on its side,** or any screen that's at least 568 wide and 290 to 430 high, shows the
+  fence, the whole piles, their eyes, the prompt, your mouth and the tools at once, without
+  scrolling. At night that goes for "Go to sleep" and "Wake up" too. The tagged cards and the diary
+  may need scrolling. So may the tools while a link's warning shows, on a screen under 390 high. A
+  new week starts at the top of the page.
 - **A screen reader** gets each hole's cards, their tags, and its eyes for the rest of the day.
 
 ### Play fetch

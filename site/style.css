@@ -37,7 +37,7 @@ h3 { font: 700 0.7rem var(--font-sans); letter-spacing: 0.06em; text-transform: 
 .rival p { font-size: 0.85rem; line-height: 1.3; }
 .portrait { width: 4.25rem; flex: none; }
 
-@media (max-width: 52rem), (max-height: 30rem) and (min-width: 40rem) {
+@media (max-width: 52rem), (max-height: 30rem) and (min-width: 35.5rem) {
   main { padding: 0 0.5rem 0.5rem; }
   .top { min-height: 3rem; gap: 0.25rem; }
   .top h1 { font-size: min(1.15rem, 5.4vw); }
@@ -49,10 +49,19 @@ h3 { font: 700 0.7rem var(--font-sans); letter-spacing: 0.06em; text-transform: 
 }
 
 /* On a phone that's on its side, the yard takes the whole height, and all else goes beside it. */
-@media (max-height: 30rem) and (min-width: 40rem) {
-  main:has(> .table) { display: grid; grid-template: auto auto 1fr / minmax(0, 1fr) 19.5rem; column-gap: 0.5rem; }
+@media (max-height: 30rem) and (min-width: 35.5rem) {
+  main:has(> .table) {
+    display: grid;
+    grid-template: auto auto 1fr / minmax(0, 1fr) clamp(15.5rem, 42vw, 19.5rem);
+    column-gap: var(--margin);
+    padding: 0 var(--margin) var(--margin);
+  }
+
+  main { --margin: 0.25rem; --button-height: clamp(2.5rem, 13.5dvh, 2.75rem); }
   .table { display: contents; }
-  .top { min-height: 2.75rem; }
+  .top { min-height: 0; }
+  .top h1 { font-size: min(1.15rem, 2.4vw); line-height: 1; white-space: normal; }
+  .tools button { min-height: var(--button-height); }
   aside { grid-area: 3 / 2; gap: 0.5rem; }
-  .panel { padding: 0.6rem 0.75rem; }
+  .panel { padding: clamp(0.3rem, 5dvh - 0.6rem, 0.6rem) min(0.75rem, 1.5vw); }
 }

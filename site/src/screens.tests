@@ -1,6 +1,6 @@
 // What's in view on a small screen. These need Chromium, which lays the page out.
 import json
-import test_tabs { BrowserTab, css }
+import test_tabs { BrowserTab, css, wait }
 import ./driver {
   Pointer, days_of_bluffing, fetch_week, is_within, open_screen, play_by_keys, press_with, prompt,
   random_play, score, window_of,
@@ -22,7 +22,7 @@ const yard_and_mouth = "#yard, .forecast, .turn :is(h2, [role=status], .face, .f
 fn shows_whole_move(tab: BrowserTab, width: Int, height: Int) -> Bool {
   is_within(tab, "{yard_and_mouth}, .choices button, .top > *", window_of(width, height))
     and not tab.bounding_box(css(".stage")).overlaps(tab.bounding_box(css(".turn")))
-    and not tab.overflows_horizontally(css("html, .top, .turn, .choices button"))
+    and not tab.overflows_horizontally(css("html, .top, .turn, .choices button, .tags"))
 }
 
 test "a small phone on its side shows the yard, the prompt, your mouth and the tools" {
@@ -45,6 +45,9 @@ test "a small phone on its side shows a fetch, the night and the next dawn" {
   expect score(tab) == 31 and shows_whole_move(tab, 568, 320)
   press_with(tab, pointer, "Go to sleep")
   expect prompt(tab) == "Pepper raided Poppy and found nothing." and shows_whole_move(tab, 568, 320)
+
+  // Any sooner, it would be dropped as the rest of a double tap.
+  wait(1s)
   press_with(tab, pointer, "Wake up")
   expect tab.count(css(".face.bone")) == 2 and tab.texts(css(".find")) == ["bone", "ball"]
   expect shows_whole_move(tab, 568, 320)

@@ -120,6 +120,7 @@ pub fn begin(playthrough: Playthrough) -> Bool {
   playback.cancel()
   saves.open(playthrough)
   intend(Intent {})
+  Window.scroll("html", 0, 0)
   true
 }
 

@@ -14,6 +14,6 @@ li { display: flex; justify-content: space-between; align-items: center; gap: 0.
   font-size: 0.7rem;
 }
 
-@media (max-width: 52rem), (max-height: 30rem) and (min-width: 40rem) {
+@media (max-width: 52rem), (max-height: 30rem) and (min-width: 35.5rem) {
   .diary { flex: none; max-height: 16rem; }
 }

@@ -16,3 +16,8 @@ small { display: block; margin-top: 0.2rem; font-weight: 400; }
   .week-chooser { width: min(50rem, 100vw - 1rem); max-width: none; padding-block: 0.75rem; }
   .dogs { grid-template-columns: repeat(3, 1fr); }
 }
+
+@media (max-height: 30rem) and (min-width: 35.5rem) {
+  .link-warning { margin-bottom: 0.25rem; padding: 0.3rem 0.5rem; font-size: 0.8125rem; line-height: 1.2; }
+  .link-warning button { padding-inline: 0.5rem; font-size: inherit; }
+}

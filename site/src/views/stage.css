@@ -13,8 +13,9 @@ canvas { display: block; width: 100%; height: 100%; }
   .stage { height: clamp(22rem, 100dvh - 20rem - var(--warning-height, 0rem), 125vw); }
 }
 
-@media (max-height: 30rem) and (min-width: 40rem) {
-  .stage { grid-area: 1 / 1 / -1; position: sticky; top: 0.5rem; height: calc(100dvh - 1rem); }
+/* A yard that was much taller than it's wide would lose the tags and points at its edges. */
+@media (max-height: 30rem) and (min-width: 35.5rem) {
+  .stage { grid-area: 1 / 1 / -1; position: sticky; top: var(--margin); height: min(100dvh - 2 * var(--margin), 72vw); }
 }
 
 /* Each hole's button lies over its strip of the picture. */
@@ -50,3 +51,9 @@ canvas { display: block; width: 100%; height: 100%; }
 .forecast .now { padding: 0.25em; background: #35704a; color: #fff; }
 .forecast .now.watched { background: #ffe27a; color: #3a2618; }
 .forecast :global(svg) { width: 1em; height: 1em; }
+
+/* In a narrow yard, one hole's eyes would run into the next one's. */
+@container (max-width: 21rem) {
+  .forecast span { padding-inline: 0.04em; }
+  .forecast .now { padding: 0.15em; }
+}

@@ -61,7 +61,7 @@ h2 small { font: 0.8rem var(--font-sans); white-space: nowrap; }
 .choices .undo { flex: 0 0 2.75rem; }
 .choices [aria-pressed="true"] { background: var(--primary); color: var(--primary-foreground); }
 
-@media (max-width: 52rem), (max-height: 30rem) and (min-width: 40rem) {
+@media (max-width: 52rem), (max-height: 30rem) and (min-width: 35.5rem) {
   .turn { min-height: 14rem; gap: 0.4rem; }
   .cards { gap: 0.5rem; }
   [role="status"] { min-height: 0; }
@@ -69,8 +69,20 @@ h2 small { font: 0.8rem var(--font-sans); white-space: nowrap; }
   .face :global(.thing) { width: 2.6rem; }
 }
 
-@media (max-height: 30rem) and (min-width: 40rem) {
-  .face { width: 5.75rem; }
-  .find { height: 1.6rem; }
-  .find :global(.thing) { width: 1.7rem; }
+/* On its side, all of this shrinks with the screen, so that the longest prompt fits 568 by 290. */
+@media (max-height: 30rem) and (min-width: 35.5rem) {
+  .turn { gap: clamp(0.25rem, 3dvh - 0.3rem, 0.4rem); font-size: clamp(0.8125rem, min(4.2dvh, 2.5vw), 1em); }
+  h2 { font-size: 1.1em; line-height: 1.2; }
+  h3 { line-height: 1; }
+  [role="status"] { line-height: 1.2; }
+  .mouth { flex: 0 0 55%; gap: 0.4rem; }
+  .face { width: 100%; height: clamp(3.4rem, 18dvh, 4.25rem); border-width: 2px; font-size: 0.7rem; line-height: 1; white-space: normal; }
+  .face :global(.thing) { width: clamp(2rem, 11dvh, 2.6rem); }
+  .waiting { flex: 1; grid-template-columns: repeat(3, minmax(0, 1fr)); gap: 0.4rem 0.1rem; }
+  .waiting h3 { grid-column: span 3; margin: 0; }
+  .find { width: auto; height: 3.4rem; }
+  .find :global(.thing) { width: 100%; }
+  .tag { left: -0.35rem; font-size: 0.7rem; line-height: 1.2; }
+  .choices { gap: 0.35rem; }
+  .choices button { min-height: var(--button-height); padding-inline: 0.25rem; font-size: inherit; }
 }
