@@ -1,9 +1,9 @@
 // What's in view on a small screen. These need Chromium, which lays the page out.
 import json
-import test_tabs { BrowserTab, css, wait }
+import test_tabs { BoundingBox, BrowserTab, css, wait }
 import ./driver {
-  Pointer, days_of_bluffing, fetch_week, is_within, open_screen, play_by_keys, press_with, prompt,
-  random_play, score, window_of,
+  Pointer, days_of_bluffing, fetch_week, is_within, open_screen, paper_kind, pixel, play_by_keys,
+  press_with, prompt, random_play, score, window_of,
 }
 import ./rules/helpers { idle_day, legendary_days, two_in_reach }
 import ./rules/playthrough { Playthrough }
@@ -112,4 +112,23 @@ test "a week that's begun from further down the page starts in view" {
   tab.scroll_by(css(".verdict"), 0.0, 100.0)
   for target in each("Retry this yard", "Play again,Baron").split(',') { tab.tap(target) }
   expect shows_whole_move(tab, 568, 290)
+}
+
+// The lowest cards, with their shadows, end 680 down a picture that's 760 tall.
+fn are_labels_below_cards(tab: BrowserTab) -> Bool {
+  (stage, picture) = (tab.bounding_box(css(".stage")), tab.bounding_box(css("#yard")))
+  floor = picture.y + picture.height * 680.0 / 760.0
+  below = BoundingBox { ..stage, y: floor, height: stage.y + stage.height - floor }
+  is_within(tab, ".hole .name, .forecast, .forecast > *", below)
+}
+
+test "on a short screen, no name or eye is over a card" {
+  set_time_limit(120s)
+  (width, height) = each((802, 293), (667, 331))
+  tab = open_fetch_link(:finger, width, height)
+  play_by_keys(tab, two_in_reach)
+  wait(1s)
+  expect [670.0, 680.0].map(y => paper_kind(pixel(tab, "#yard", 70.0, y)) else "") == ["bone", ""]
+  expect tab.texts(css(".hole .name")) == ["Poppy", "Daisy", "Clover", "Tulip", "Iris"]
+  expect are_labels_below_cards(tab) and shows_whole_move(tab, width, height)
 }

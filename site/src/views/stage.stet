@@ -32,7 +32,7 @@ pub view Stage() {
           aria-describedby="eyes-{spot.name}"
           on.click={session.pick_hole(spot)}
         >
-          {spot.label}
+          <span class="name">{spot.label}</span>
           <Forecast spot={spot}/>
         </button>
         <p id="eyes-{spot.name}" class="sr-only">{words.forecast(session.game, spot)}</p>
