@@ -7,6 +7,7 @@ import ./driver {
 }
 import ./rules/helpers { idle_day, legendary_days, two_in_reach }
 import ./rules/playthrough { Playthrough }
+import ./rules/yard { Spot }
 
 with test_tabs
 
@@ -131,4 +132,23 @@ test "on a short screen, no name or eye is over a card" {
   expect [670.0, 680.0].map(y => paper_kind(pixel(tab, "#yard", 70.0, y)) else "") == ["bone", ""]
   expect tab.texts(css(".hole .name")) == ["Poppy", "Daisy", "Clover", "Tulip", "Iris"]
   expect are_labels_below_cards(tab) and shows_whole_move(tab, width, height)
+}
+
+test "on any screen, each hole's name and eyes are clear of the cards and of the next hole's" {
+  set_time_limit(120s)
+  tab = open_fetch_link(each(Pointer.finger, Pointer.mouse), 568, 290)
+  others: List<(Int, Int)> = [
+    (320, 290), (320, 568), (568, 480), (568, 481), (833, 481), (1280, 800),
+  ]
+  for (width, height) in sideways_sizes + [(700, 320), (700, 350), (700, 380)] + others {
+    tab.resize(width, height)
+    expect are_labels_below_cards(tab)
+    for spot in Spot.all {
+      hole = ".hole.{spot.name}"
+      expect is_within(tab, "{hole} :is(.name, .forecast > *)", tab.bounding_box(css(hole)))
+    }
+
+    // They mustn't be made to fit by shrinking them past reading.
+    expect tab.bounding_boxes(css(".hole .name, .forecast svg")).all(box => box.height >= 11.0)
+  }
 }
