@@ -51,6 +51,7 @@ Sizes are in pixels, width by height.
   scrolling. At night that goes for "Go to sleep" and "Wake up" too. The tagged cards and the diary
   may need scrolling. So may the tools while a link's warning shows, on a screen under 390 high. A
   new week starts at the top of the page.
+- **A hole's name and eyes** lie below its cards, and never over them.
 - **A screen reader** gets each hole's cards, their tags, and its eyes for the rest of the day.
 
 ### Play fetch
