@@ -2,8 +2,8 @@
 import json
 import test_tabs { BoundingBox, BrowserTab, css, wait }
 import ./driver {
-  Pointer, days_of_bluffing, fetch_week, is_within, open_screen, paper_kind, pixel, play_by_keys,
-  press_with, prompt, random_play, score, window_of,
+  Pointer, days_of_bluffing, fetch_week, is_within, open_screen, paper_kind, pixel, pile,
+  play_by_keys, saved_week, press_with, prompt, random_play, score, window_of,
 }
 import ./rules/helpers { idle_day, legendary_days, two_in_reach }
 import ./rules/playthrough { Playthrough }
@@ -151,4 +151,34 @@ test "on any screen, each hole's name and eyes are clear of the cards and of the
     // They mustn't be made to fit by shrinking them past reading.
     expect tab.bounding_boxes(css(".hole .name, .forecast svg")).all(box => box.height >= 11.0)
   }
+}
+
+// It's on the screen, and in just one place for a screen reader to announce.
+fn is_reason_in_view(tab: BrowserTab, reason: Str, width: Int, height: Int) -> Bool {
+  prompt(tab).ends_with(reason)
+    and is_within(tab, ".turn [role=status]", window_of(width, height))
+    and tab.screen().split_text(reason).list().size == 2
+}
+
+test "a refusal from further down the page shows its reason, and the keys still work" {
+  set_time_limit(120s)
+  pointer = each(Pointer.finger, Pointer.mouse)
+  (tool, target, reason) = each(
+    (
+      "",
+      "Get the bone tagged Wednesday",
+      "That card is covered. Only a hole's top card can come out.",
+    ),
+    ("d", css(".hole.clover"), "There's nothing in that hole."),
+  )
+  tab = open_fetch_link(pointer, 844, 390)
+  play_by_keys(tab, "q1 q1 {tool}")
+  tab.scroll_by(css(".stage"), 0.0, 200.0)
+  expect tab.bounding_box(css(".turn [role=status]")).y < 0.0
+  press_with(tab, pointer, target)
+  expect is_reason_in_view(tab, reason, 844, 390)
+  expect pile(tab, :poppy) == "sock on bone tagged Wednesday"
+  expect tab.texts(css(".turn h2 small")) == ["dig 3 of 4"]
+  tab.press("u")
+  expect saved_week(tab) == fetch_week("q1")
 }
