@@ -5,9 +5,11 @@ import ./driver {
   Pointer, days_of_bluffing, fetch_week, is_within, open_screen, paper_kind, pixel, pile,
   play_by_keys, saved_week, press_with, prompt, random_play, score, window_of,
 }
+import ./rules/game { Refusal }
 import ./rules/helpers { idle_day, legendary_days, two_in_reach }
 import ./rules/playthrough { Playthrough }
 import ./rules/yard { Spot }
+import ./words { excuse }
 
 with test_tabs
 
@@ -181,4 +183,61 @@ test "a refusal from further down the page shows its reason, and the keys still 
   expect tab.texts(css(".turn h2 small")) == ["dig 3 of 4"]
   tab.press("u")
   expect saved_week(tab) == fetch_week("q1")
+}
+
+// Each is a week so far, the keys that get ready, the key that's refused, and why.
+const refusals: List<(Text, Text, Text, Refusal)> = [
+  ("q1", "", "s", :wrong_time),
+  ("q1", "d", "1", :mouth_full),
+  ("q1 q1 q1 p4", "", "3", :hole_empty),
+  ("q1 q2 q5 p4 13 31", "", "1", :too_tired),
+  ("q1 q2 q5 p4 s . p3 w4 w2 q2 s . q1 q4", "", "f", :covered),
+  ("q4 q4 q2 p1 24 s . q4 q4 q2 p1 24 s . q4", "", "4", :hole_full),
+]
+
+// The prompt is above the screen at the foot of the page, and below it at the top of a short one.
+test "wherever the page is scrolled, every refusal shows its reason, and so does its repeat" {
+  set_time_limit(240s)
+  (width, height) = each((568, 290), (320, 290), (320, 568), (1280, 481))
+  tab = open_fetch_link(:mouse, width, height)
+  for (script, ready, key, why) in refusals {
+    tab.store(:local, "week", json.encode(fetch_week(script)))
+    play_by_keys(tab, ready)
+    for distance in [2000.0, -2000.0, 2000.0] {
+      tab.scroll_by(css("main"), 0.0, distance)
+      tab.press(key)
+      expect is_reason_in_view(tab, excuse(why), width, height)
+      expect saved_week(tab) == fetch_week(script)
+    }
+  }
+}
+
+// Showing the reason can bring another button under the pointer.
+test "the second half of a refused double click or tap changes nothing" {
+  set_time_limit(240s)
+  pointer = each(Pointer.finger, Pointer.mouse)
+
+  // The middle of "Get it" is below Undo, and its left edge is below "Go to sleep".
+  (script, across) = each(("q1 q1", 30.0), ("q1 q1 q5 p4", 2.0))
+  tab = open_fetch_link(pointer, 844, 390)
+  play_by_keys(tab, script)
+  for distance in 100..=260 by 40 {
+    wait(1s)
+    tab.scroll_by(css(".stage"), 0.0, F64(distance) + tab.bounding_box(css("main")).y)
+    button = tab.bounding_box(css(".tags button"))
+    (x, y) = (button.x + across, button.y + button.height / 2.0)
+    if pointer == :mouse {
+      tab.point_at(css(".tags button"), across, button.height / 2.0)
+      tab.double_click(css(".tags button"))
+    } else {
+      for _ in 0..2 {
+        page = tab.bounding_box(css("main"))
+        tab.finger_down(css("main"), x - page.x, y - page.y)
+        tab.finger_up()
+      }
+    }
+
+    expect is_reason_in_view(tab, excuse(:covered), 844, 390)
+    expect saved_week(tab) == fetch_week(script)
+  }
 }
