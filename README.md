@@ -52,6 +52,8 @@ Sizes are in pixels, width by height.
   may need scrolling. So may the tools while a link's warning shows, on a screen under 390 high. A
   new week starts at the top of the page.
 - **A hole's name and eyes** lie below its cards, and never over them.
+- **A refused move or press** changes nothing in the game, and the prompt says why. If the prompt is
+  out of view, the page scrolls just far enough to show it, and the focus stays where it was.
 - **A screen reader** gets each hole's cards, their tags, and its eyes for the rest of the day.
 
 ### Play fetch

@@ -86,7 +86,11 @@ fn lift(spot: Spot?) {
   intend(Intent { lifted: spot })
 }
 
-fn refuse(why: Refusal) { intend(Intent { ..@intent, refusal: why }) }
+// The prompt gives the reason. Scrolling to it leaves the focus where it is.
+fn refuse(why: Refusal) {
+  intend(Intent { ..@intent, refusal: why })
+  Window.scroll_into_view("prompt")
+}
 
 pub fn play(move: Move) {
   if saves.catch_up() { return }

@@ -1,7 +1,7 @@
 .turn { display: flex; flex-direction: column; gap: 0.6rem; min-height: 19.5rem; outline: none; }
 h2 { display: flex; justify-content: space-between; align-items: baseline; gap: 0.5rem; }
 h2 small { font: 0.8rem var(--font-sans); white-space: nowrap; }
-[role="status"] { min-height: 2.6em; line-height: 1.3; }
+[role="status"] { min-height: 2.6em; line-height: 1.3; scroll-margin-block: 0.5rem; }
 [role="status"] b { color: light-dark(var(--tag), #cdb4ff); }
 
 .cards { display: flex; justify-content: space-between; align-items: start; }

@@ -105,7 +105,7 @@ view Tag(card: Card) {
 }
 
 view Prompt(text: Str, note: Text? = none) {
-  <p role="status" class.danger={session.refusal is not none}>
+  <p id="prompt" role="status" class.danger={session.refusal is not none}>
     if note is some(news) { <b>"{news} "</b> }
     if session.refusal is some(refusal) { {words.excuse(refusal)} } else { {text} }
   </p>
