@@ -6,6 +6,7 @@ this drives Chromium itself, through its DevTools pipe.
 """
 import functools
 import http.server
+import itertools
 import json
 import os
 import shutil
@@ -104,11 +105,22 @@ def expect(found, wanted, what):
         sys.exit(f"{what}: expected {wanted}, and found {found}")
 
 
+# Monday in yard 7, from Poppy to Iris, worked out by hand.
+MONDAY = ["-ooo", "o--o", "ooo-", "--oo", "oo--"]
+
+
 def check(tab):
-    for theme in ["light", "dark"]:
-        tab.open("/?yard=7&dog=baron&fetch=1", theme, 1280, 800)
-        seen = ["".join(map(read, hole)) for hole in tab.eyes()]
-        expect(seen, ["-ooo", "o--o", "ooo-", "--oo", "oo--"], f"the eyes in a {theme} theme")
+    for theme, size in itertools.product(["light", "dark"], [(1280, 800), (568, 290), (320, 568)]):
+        tab.open("/?yard=7&dog=baron&fetch=1", theme, *size)
+        for dig in range(4):
+            for eyes, sight in zip(tab.eyes(), MONDAY, strict=True):
+                where = f"in a {theme} theme at {size}, before dig {dig + 1}"
+                expect("".join(map(read, eyes[dig:])), sight[dig:], f"the eyes {where}")
+
+                # The next dig's eye is on a background that's unlike each of the others'.
+                unlike = [contrast(background(eye), background(eyes[dig])) >= 4.5 for eye in eyes]
+                expect(unlike, [other != dig for other in range(4)], f"the next eye's mark {where}")
+            tab.run("document.querySelector('.hole').click()")
 
 
 def main():
