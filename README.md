@@ -54,6 +54,8 @@ Sizes are in pixels, width by height.
 - **A hole's name and eyes** lie below its cards, and never over them.
 - **A refused move or press** changes nothing in the game, and the prompt says why. If the prompt is
   out of view, the page scrolls just far enough to show it, and the focus stays where it was.
+- **In high contrast,** light or dark, the eyes lie on a strip of the theme's own background. The next
+  dig's has its colors reversed, and those that are past are faint.
 - **A screen reader** gets each hole's cards, their tags, and its eyes for the rest of the day.
 
 ### Play fetch

@@ -62,3 +62,12 @@ canvas { display: block; width: 100%; height: min(100%, (100% - 2.1rem - 1.4cqh)
   .forecast span { padding-inline: 0.04em; }
   .forecast .now { padding: 0.15em; }
 }
+
+/* Forced colors don't reach the painted soil, so the eyes need a background of their own. */
+@media (forced-colors: active) {
+  .forecast:has(span) { forced-color-adjust: none; border-radius: 1em; background: Canvas; }
+  .forecast span, .forecast .watched { color: CanvasText; }
+  .forecast .now, .forecast .now.watched { background: CanvasText; color: Canvas; box-shadow: 0 0 0 1px Canvas; }
+  .forecast :global(svg) { stroke-width: 2.75; }
+  .watched :global(circle) { fill: currentColor; }
+}
