@@ -1,10 +1,11 @@
 .stage {
   position: relative;
+  display: flex;
+  flex-direction: column;
   container-type: size;
   height: clamp(30rem, 100dvh - 5.25rem - var(--warning-height, 0rem), min(56rem, 76vw));
   border-radius: 1rem;
   overflow: hidden;
-  background: #4d2f1c;
   box-shadow: 0 6px 24px #3a261833;
 }
 
@@ -12,7 +13,8 @@
 The holes end 686 down a picture that's 760 tall. Below them go a name and its eyes, which never
 shrink past 2.1rem. So in a short yard the picture stops early, and plain soil fills the rest.
 */
-canvas { display: block; width: 100%; height: min(100%, (100% - 2.1rem - 1.4cqh) * 760 / 686); }
+canvas { width: 100%; height: min(100%, (100% - 2.1rem - 1.4cqh) * 760 / 686); }
+.stage::after { content: ""; flex: 1; background: #4d2f1c; forced-color-adjust: none; }
 
 @media (max-width: 52rem) {
   .stage { height: clamp(22rem, 100dvh - 20rem - var(--warning-height, 0rem), 125vw); }
