@@ -9,6 +9,7 @@ one has only been tried in Chromium.
 
     stet run --watch    # serves the page, and needs Node 22.15 or later
     stet test           # the page tests need Chromium
+    stet test --scripts # also checks high contrast, and needs Python 3.10 or later
     stet prove
     stet release        # writes the site to site/dist
 
@@ -139,12 +140,16 @@ These are only tested too:
 - Saving a week, the warning before one is ended, the ranks and the best scores.
 - Which move a click or a key makes, and all else that the page shows.
 
-The page tests read back its words and figures, and check that it fits widths from 320 pixels up, and
-a screen of 844 by 390. They also read the canvases' pixels for the cards, which of them have tags, the
-praise for a fetch, his place at the fence and both maps at the end, and check that the canvases follow
-another tab's saves. The lettering on a buried card's tag and the rest of the artwork have only been
-looked at. The sounds haven't been listened to, and the words for a screen reader haven't been tried in
-one. No rule is left to a check at run time.
+Nothing under "What's in view" is proved. The page tests measure it by finger and by mouse, at the
+least sizes and at a choice of larger ones, with the browser's usual size of text.
+test/high_contrast.py reads the eyes from pictures that are taken with forced colors.
+
+The page tests also read back its words and figures, and check that it fits widths from 320 pixels up.
+They read the canvases' pixels for the cards, which of them have tags, the praise for a fetch, his
+place at the fence and both maps at the end, and check that the canvases follow another tab's saves.
+The lettering on a buried card's tag and the rest of the artwork have only been looked at. The sounds
+haven't been listened to, and the words for a screen reader haven't been tried in one. No rule is left
+to a check at run time.
 
 ## The code
 
