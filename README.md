@@ -140,8 +140,8 @@ These are only tested too:
 - Saving a week, the warning before one is ended, the ranks and the best scores.
 - Which move a click or a key makes, and all else that the page shows.
 
-Nothing under "What's in view" is proved. The page tests measure it by finger and by mouse, at the
-least sizes and at a choice of larger ones, with the browser's usual size of text.
+What's in view is only tested. The page tests measure it by finger and by mouse, at the least sizes
+and at a choice of larger ones, with the browser's usual size of text. The script
 test/high_contrast.py reads the eyes from pictures that are taken with forced colors.
 
 The page tests also read back its words and figures, and check that it fits widths from 320 pixels up.

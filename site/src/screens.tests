@@ -212,7 +212,7 @@ test "wherever the page is scrolled, every refusal shows its reason, and so does
   }
 }
 
-// Showing the reason can bring another button under the pointer.
+// Showing the reason can bring another button under the pointer. Stet drops a quick press on that.
 test "the second half of a refused double click or tap changes nothing" {
   set_time_limit(240s)
   pointer = each(Pointer.finger, Pointer.mouse)
