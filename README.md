@@ -35,7 +35,12 @@ Undo goes back as far as dawn, and "How to play" lists the keys. The browser kee
 its tabs share. A link such as `/?yard=7&dog=baron` deals the same week to everyone, and replaces the
 saved week once you make a move in it. If that week is under way, the page warns you, and offers to
 go back to it. A move in another tab takes the link's tab back to the saved week too. If a tab has
-missed another's moves, your next move, undo or new week there only brings it up to date.
+missed another's moves, your next move, undo or new week there only brings it up to date. A link's
+dog is in lower case, and any other name gives Biscuit.
+
+Picking a hole during or after a raid, or pressing S at the week's end, does nothing and gives no
+reason. A save that can't be read gives a new week without a word. If the browser's storage is full or
+blocked, the page warns you and plays on.
 
 A move takes effect at once, and the picture follows. For about a second after a dig, the lawn has no
 light or shade, while the eyes already show the next dig's.
