@@ -1,8 +1,7 @@
-import json
 import test_tabs { BrowserTab, TestColor, css, wait }
 import ./driver {
-  days_of_bluffing, fetch_week, is_within, open_fetch_yard, open_with_save, open_yard, play_by_keys,
-  pick, pixel, prompt, random_play, saved_week, sleep_through_raid, window_of,
+  days_of_bluffing, fetch_link, fetch_week, is_within, open_game, pick, pixel, plain_link,
+  play_by_keys, prompt, random_play, saved_week, sleep_through_raid, store_week, window_of,
 }
 import ./rules/helpers { bone_in_reach, idle_day, legendary_days, two_in_reach }
 import ./words { Motive }
@@ -10,14 +9,14 @@ import ./words { Motive }
 with test_tabs
 
 test "the help gives the points for each size of set" {
-  tab = open_yard()
+  tab = open_game(plain_link, :moving_4_fps)
   tab.click("How to play")
   expect tab.texts(css(".prices li"))
     == ["3 cards 6", "4 cards 10", "5 cards 15", "6 cards 21", "7 cards 28"]
 }
 
 test "the help warns that he can raid a hole that he never saw dug" {
-  tab = open_yard()
+  tab = open_game(plain_link, :moving_4_fps)
   pick(tab, [:poppy, :daisy, :daisy, :iris])
   expect tab.count(css(".diary li")) == 4 and tab.count(css(".diary .seen")) == 0
   sleep_through_raid(tab)
@@ -27,7 +26,7 @@ test "the help warns that he can raid a hole that he never saw dug" {
 }
 
 test "the help explains fetch in any week, and the primer only in a fetch week" {
-  tab = open_fetch_yard()
+  tab = open_game(fetch_link, :reduced_1_fps)
   expect tab.has_text(css(".primer"), "to fetch it, for 25 points")
   tab.visit("/?yard=7")
   expect not tab.has_text(css(".primer"), "fetch")
@@ -37,7 +36,7 @@ test "the help explains fetch in any week, and the primer only in a fetch week" 
 }
 
 test "the help tells of Get it and its key" {
-  tab = open_fetch_yard()
+  tab = open_game(fetch_link, :reduced_1_fps)
   tab.click("How to play")
   expect tab.has_text(css(".help"), "Get it, in the list of tagged cards, digs that card up by day")
   expect tab.has_text(css(".help"), "The key F presses the button of the card that's due today.")
@@ -52,13 +51,13 @@ table rule_behind(motive: Motive) -> Str {
 }
 
 test "every reason that the week's end can give for a raid is in the help" {
-  tab = open_yard()
+  tab = open_game(plain_link, :moving_4_fps)
   tab.click("How to play")
   for motive in Motive.all { expect tab.has_text(css(".help"), rule_behind(motive)) }
 }
 
 test "on a phone, the yard and its controls fit on one screen" {
-  tab = open_yard()
+  tab = open_game(plain_link, :moving_4_fps)
   tab.resize(360, 700)
   expect not tab.overflows_horizontally(css("html"))
   button = tab.bounding_box("Pretend")
@@ -66,7 +65,7 @@ test "on a phone, the yard and its controls fit on one screen" {
 }
 
 test "on a narrow phone, the next find stays on the screen" {
-  tab = open_yard()
+  tab = open_game(plain_link, :moving_4_fps)
   tab.resize(320, 640)
   find = tab.bounding_box(css(".find"))
   expect find.x + find.width <= 320.0
@@ -81,12 +80,8 @@ fn fits_on_its_side(tab: BrowserTab) -> Bool {
 
 test "a phone on its side shows the yard, your mouth and the tools all at once" {
   set_time_limit(120s)
-  tab = open_with_save(
-    days_of_bluffing(3),
-    address: each("/?yard=7&dog=pepper&fetch=1", "/?yard=7&dog=pepper"),
-  )
-  tab.set_reduced_motion(true)
-  tab.resize(844, 390)
+  link = each(fetch_link, "/?yard=7&dog=pepper")
+  tab = open_game(link, :reduced_1_fps, saved: days_of_bluffing(3), size: (844, 390))
   expect tab.is_visible("Go back to it") and fits_on_its_side(tab)
   for move in (bone_in_reach + "d1 s .").words() {
     play_by_keys(tab, move)
@@ -98,7 +93,7 @@ test "a phone on its side shows the yard, your mouth and the tools all at once" 
 }
 
 test "the longest prompt and three waiting finds still fit a phone, either way up" {
-  tab = open_with_save(fetch_week(idle_day.repeat(2) + "p5 p5 p5"))
+  tab = open_game("/", :moving_1_fps, saved: fetch_week(idle_day.repeat(2) + "p5 p5 p5"))
   expect prompt(tab).starts_with("Fetch!") and prompt(tab).ends_with("will be lost.")
   tab.resize(844, 390)
   expect tab.count(css(".find")) == 3 and fits_on_its_side(tab)
@@ -109,7 +104,7 @@ test "the longest prompt and three waiting finds still fit a phone, either way u
 test "the Get it buttons can be read and tapped on a phone, either way up" {
   set_time_limit(120s)
   (name, dig) = each(("Get the bone tagged Wednesday", "d1"), ("Get the sock tagged Friday", "d5"))
-  tab = open_with_save(fetch_week(two_in_reach))
+  tab = open_game("/", :moving_1_fps, saved: fetch_week(two_in_reach))
   tab.resize(844, 390)
   expect fits_on_its_side(tab)
   tab.resize(320, 640)
@@ -123,22 +118,25 @@ test "the Get it buttons can be read and tapped on a phone, either way up" {
 }
 
 test "a score of three figures and four tags fit the narrowest phone" {
-  tab = open_with_save(
-    fetch_week(legendary_days[..each(5, 7)].join(" . ") + " .", neighbor: :baron)
-  )
-  tab.resize(320, 640)
+  saved = fetch_week(legendary_days[..each(5, 7)].join(" . ") + " .", neighbor: :baron)
+  tab = open_game("/", :moving_1_fps, saved: saved, size: (320, 640))
   expect tab.count(css(".tags li")) == 4
   expect not tab.overflows_horizontally(css("html, .top, .tags"))
 }
 
 test "clicking at random breaks nothing" {
   set_time_limit(120s)
-  tab = if each(false, true) { open_with_save(fetch_week(bone_in_reach)) } else { open_yard() }
+  tab = if each(false, true) {
+    open_game("/", :moving_1_fps, saved: fetch_week(bone_in_reach))
+  } else {
+    open_game(plain_link, :moving_4_fps)
+  }
+
   tab.run_random_steps(80)
 }
 
 test "muting lasts through a reload" {
-  tab = open_yard()
+  tab = open_game(plain_link, :moving_4_fps)
   tab.click("Mute")
   tab.reload()
   tab.click("Unmute")
@@ -158,10 +156,9 @@ fn sample_canvases(tab: BrowserTab) -> List<TestColor> {
 test "whatever another tab saves, each canvas shows what it would after a reload" {
   set_time_limit(120s)
   is_fetch = each(false, true)
-  tab = open_yard()
-  tab.set_reduced_motion(true)
+  tab = open_game(plain_link, :reduced_1_fps)
   for seed, moves in [2, 9, 4, 30, 99, 99, 99, 17] {
-    tab.store(:local, "week", json.encode(random_play(seed, moves, is_fetch)))
+    store_week(tab, random_play(seed, moves, is_fetch))
     followed = sample_canvases(tab)
     tab.visit("/")
     expect followed.size >= 14 and followed == sample_canvases(tab)
@@ -171,9 +168,9 @@ test "whatever another tab saves, each canvas shows what it would after a reload
 test "at any width and any point in the week, nothing sticks out of the page or its panel" {
   set_time_limit(120s)
   is_fetch = each(false, true)
-  tab = open_yard()
+  tab = open_game(plain_link, :moving_4_fps)
   for seed, moves in [0, 4, 5, 9, 20, 33, 99] {
-    tab.store(:local, "week", json.encode(random_play(seed, moves, is_fetch)))
+    store_week(tab, random_play(seed, moves, is_fetch))
 
     // The last three are each just past a point where the layout changes.
     for width in [320, 340, 641, 833, 1153] {

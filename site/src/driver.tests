@@ -1,7 +1,7 @@
 // Steps that the page tests share.
 import json
 import random
-import test_tabs { BoundingBox, BrowserTab, TestColor, css, open_blank_tab, open_tab, wait }
+import test_tabs { BoundingBox, BrowserTab, TestColor, css, open_blank_tab, wait }
 import ./rules/game { Move }
 import ./rules/helpers { allowed_moves, moves_from }
 import ./rules/neighbor { Neighbor }
@@ -11,11 +11,43 @@ import ./rules/yard { Spot }
 // Yard 7 has props at 25, 55 and 75. On Monday and Tuesday the neighbor can't see Poppy or Tulip at
 // dawn, Daisy or Tulip in the morning, Daisy or Iris in the afternoon, and Clover or Iris at dusk.
 // Monday brings a bone, a sock and a ball, and Tuesday a sock, a bone and a sock.
-pub fn open_yard() -> BrowserTab {
-  tab = open_tab("/?yard=7")
-  tab.set_frame_rate(4)
-  wait(500ms)
+pub const plain_link = "/?yard=7"
+pub const fetch_link = "/?yard=7&dog=pepper&fetch=1"
+
+// Every frame has to be drawn, so fewer make a quicker test. With motion reduced, a raid is over at
+// once.
+pub table Pace  | frames_per_second: Int | is_motion_reduced: Bool {
+  moving_4_fps  | 4                      | false
+  moving_1_fps  | 1                      | false
+  reduced_1_fps | 1                      | true
+}
+
+pub type Pointer = finger | mouse
+
+// `saved` is the week that the browser already holds. With no `size`, the window is 1280 by 800.
+pub fn open_game(
+  address: Str,
+  pace: Pace,
+  saved: Playthrough? = none,
+  pointer: Pointer = :mouse,
+  size: (Int, Int)? = none,
+) -> BrowserTab {
+  tab = open_blank_tab()
+  if saved is some(week) { store_week(tab, week) }
+  if pointer == :finger { tab.add_touch_screen() }
+  if size is some((width, height)) { tab.resize(width, height) }
+  tab.set_frame_rate(pace.frames_per_second)
+  tab.set_reduced_motion(pace.is_motion_reduced)
+  tab.visit(address)
+
+  // The canvas is blank until a frame has passed.
+  wait(2s / pace.frames_per_second)
   tab
+}
+
+// An open page hears of this as another tab's save.
+pub fn store_week(tab: BrowserTab, week: Playthrough) {
+  tab.store(:local, "week", json.encode(week))
 }
 
 // Yard 7 after some days of nothing but pretending at Iris.
@@ -43,14 +75,6 @@ pub fn random_play(seed: Int, moves: Int, is_fetch: Bool) -> Playthrough {
   playthrough
 }
 
-// Motion is reduced, so that a raid is over at once.
-pub fn open_fetch_yard(address: Str = "/?yard=7&dog=pepper&fetch=1") -> BrowserTab {
-  tab = open_tab(address)
-  tab.set_frame_rate(1)
-  tab.set_reduced_motion(true)
-  tab
-}
-
 pub fn play_by_keys(tab: BrowserTab, script: Str) {
   for key in script.replace(" ", "").replace(".", "s").chars { tab.press("{key}") }
 }
@@ -69,26 +93,6 @@ pub fn score(tab: BrowserTab) -> Int? { tab.texts(css(".score strong")).join("")
 
 pub fn saved_week(tab: BrowserTab) -> Playthrough {
   json.decode<Playthrough>(tab.stored(:local, "week") else panic("it was saved"))
-}
-
-pub fn open_with_save(saved: Playthrough, address: Str = "/") -> BrowserTab {
-  tab = open_blank_tab()
-  tab.store(:local, "week", json.encode(saved))
-  tab.set_frame_rate(1)
-  tab.visit(address)
-  tab
-}
-
-pub type Pointer = finger | mouse
-
-// A tab with no page yet. Motion is reduced, so that a raid is over at once.
-pub fn open_screen(pointer: Pointer, width: Int, height: Int) -> BrowserTab {
-  tab = open_blank_tab()
-  if pointer == :finger { tab.add_touch_screen() }
-  tab.resize(width, height)
-  tab.set_frame_rate(1)
-  tab.set_reduced_motion(true)
-  tab
 }
 
 pub fn press_with(tab: BrowserTab, pointer: Pointer, target: Str) {
@@ -169,7 +173,6 @@ pub fn play_tidy_week(tab: BrowserTab) {
     [:tulip, :iris, :iris],
     [:iris, :daisy, :iris],
   ]
-  tab.set_frame_rate(1)
   for day, burials in days {
     pick(tab, burials)
     pick(tab, [:poppy])

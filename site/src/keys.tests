@@ -1,14 +1,14 @@
 import test_tabs { css, wait }
 import ./driver {
-  days_with_button, fetch_week, open_fetch_yard, open_with_save, open_yard, pile, play_by_keys,
-  prompt, saved_week, score, tag_list,
+  days_with_button, fetch_link, fetch_week, open_game, pile, plain_link, play_by_keys, prompt,
+  saved_week, score, tag_list,
 }
 import ./rules/helpers { bone_stolen, idle_day, two_in_reach }
 
 with test_tabs
 
 test "a day and a night can be played by keys alone" {
-  tab = open_yard()
+  tab = open_game(plain_link, :moving_4_fps)
   for key in "w 4 p 1 2 u q 3 5 4 2 s s".split(' ') { tab.press(key) }
   wait(5s)
   expect prompt(tab) == "Biscuit raided Clover and stole a bone."
@@ -18,7 +18,7 @@ test "a day and a night can be played by keys alone" {
 }
 
 test "a held key digs once, and a missing card can't be chosen" {
-  tab = open_yard()
+  tab = open_game(plain_link, :moving_4_fps)
   tab.press("1")
   tab.key_down("2")
   tab.key_repeat("2")
@@ -28,7 +28,7 @@ test "a held key digs once, and a missing card can't be chosen" {
 }
 
 test "keys don't dig behind the help" {
-  tab = open_yard()
+  tab = open_game(plain_link, :moving_4_fps)
   tab.click("How to play")
   tab.press("1")
   tab.click("Let's dig")
@@ -36,14 +36,14 @@ test "keys don't dig behind the help" {
 }
 
 test "choosing a card at midnight doesn't drop the one that you've lifted" {
-  tab = open_yard()
+  tab = open_game(plain_link, :moving_4_fps)
   for key in "3 3 p 5 5 3 q 1".split(' ') { tab.press(key) }
   expect pile(tab, :poppy) == "sock" and pile(tab, :clover) == "bone"
 }
 
 test "at each step of a night, the keys for the day's tools change nothing" {
   set_time_limit(120s)
-  tab = open_yard()
+  tab = open_game(plain_link, :moving_4_fps)
   for key in "3 3 p 5".split(' ') { tab.press(key) }
 
   // These are the last dig, a refused lift, a lift, a move, a second lift and going to sleep.
@@ -59,7 +59,7 @@ test "at each step of a night, the keys for the day's tools change nothing" {
 
 test "F fetches today's card though Pretend is chosen, and he sees that dig" {
   set_time_limit(120s)
-  tab = open_fetch_yard()
+  tab = open_game(fetch_link, :reduced_1_fps)
   play_by_keys(tab, two_in_reach)
   expect score(tab) == 6 and tab.texts(css(".turn [aria-pressed=true]")) == ["Pretend"]
   expect days_with_button(tab) == ["Wednesday", "Friday"]
@@ -71,7 +71,7 @@ test "F fetches today's card though Pretend is chosen, and he sees that dig" {
 }
 
 test "after a press of the wrong card's button, U and F fetch the right one" {
-  tab = open_with_save(fetch_week(two_in_reach))
+  tab = open_game("/", :moving_1_fps, saved: fetch_week(two_in_reach))
   tab.click("Get the sock tagged Friday")
   play_by_keys(tab, "u f")
   expect score(tab) == 31 and saved_week(tab) == fetch_week(two_in_reach + "d1")
@@ -79,7 +79,7 @@ test "after a press of the wrong card's button, U and F fetch the right one" {
 
 test "F is refused as its button is, and leaves the chosen tool" {
   script = "q1 q2 q5 p4 s . p3 w4 w2 q2 s ."
-  tab = open_with_save(fetch_week(script))
+  tab = open_game("/", :moving_1_fps, saved: fetch_week(script))
   play_by_keys(tab, "p f")
   expect prompt(tab).ends_with("Your mouth is full. It only holds two cards.")
   expect tab.texts(css(".turn [aria-pressed=true]")) == ["Pretend"]
@@ -98,7 +98,7 @@ test "F does nothing unless today's card has a button" {
     two_in_reach + "p3",
     two_in_reach + "p3 s",
   )
-  tab = open_with_save(fetch_week(script))
+  tab = open_game("/", :moving_1_fps, saved: fetch_week(script))
   before = tab.screen()
   tab.press("f")
   expect tab.screen() == before and saved_week(tab) == fetch_week(script)
@@ -106,7 +106,7 @@ test "F does nothing unless today's card has a button" {
 
 test "F does nothing in a plain week" {
   set_time_limit(120s)
-  tab = open_fetch_yard(address: each("/?yard=7", "/?yard=7&dog=pepper"))
+  tab = open_game(each("/?yard=7", "/?yard=7&dog=pepper"), :reduced_1_fps)
   for script in ["", two_in_reach] {
     play_by_keys(tab, script)
     before = tab.screen()

@@ -1,14 +1,14 @@
 import test_tabs { BrowserTab, css, open_blank_tab, open_tab, wait }
 import ./driver {
-  careless_monday, days_of_bluffing, miss_save, open_with_save, open_yard, pick, pile, prompt,
-  sleep_through_raid, fetch_week, open_fetch_yard, play_by_keys, saved_week, score,
+  careless_monday, days_of_bluffing, fetch_link, fetch_week, miss_save, open_game, pick, pile,
+  plain_link, play_by_keys, prompt, saved_week, score, sleep_through_raid, store_week,
 }
 import ./rules/helpers { idle_day }
 
 with test_tabs
 
 test "undo takes back a lift, a move and a dig, but never a raid" {
-  tab = open_yard()
+  tab = open_game(plain_link, :moving_4_fps)
   expect tab.is_disabled("Undo")
   careless_monday(tab)
   pick(tab, [:clover, :poppy, :clover])
@@ -27,7 +27,7 @@ fn shown(tab: BrowserTab) -> Text { tab.screen().lines()[1..].join("\n") }
 
 test "each undo takes back just one move, and that lasts through a reload" {
   set_time_limit(120s)
-  tab = open_yard()
+  tab = open_game(plain_link, :moving_4_fps)
   var screens = List<Text>()
 
   // These are two burials, a digging up, a burial and two midnight moves.
@@ -46,7 +46,7 @@ test "each undo takes back just one move, and that lasts through a reload" {
 }
 
 test "one tab can't undo its way out of a raid that another is showing" {
-  first = open_yard()
+  first = open_game(plain_link, :moving_4_fps)
   careless_monday(first)
   second = open_tab("/")
   pick(second, [:clover])
@@ -65,7 +65,7 @@ test "one tab can't undo its way out of a raid that another is showing" {
 }
 
 test "a tab that was frozen through a raid can't erase it, by an undo or by a move" {
-  tab = open_yard()
+  tab = open_game(plain_link, :moving_4_fps)
   careless_monday(tab)
   var raided = json.decode<Playthrough>(tab.stored(:local, "week") else panic("it was saved"))
   raided.moves.push(:sleep)
@@ -76,7 +76,7 @@ test "a tab that was frozen through a raid can't erase it, by an undo or by a mo
 }
 
 test "a tab that was frozen at a week's end can't erase the week that another has begun" {
-  tab = open_with_save(days_of_bluffing(7))
+  tab = open_game("/", :moving_1_fps, saved: days_of_bluffing(7))
   under_way = days_of_bluffing(3, neighbor: :baron)
   miss_save(tab, under_way)
   tab.click("Retry this yard")
@@ -85,7 +85,7 @@ test "a tab that was frozen at a week's end can't erase the week that another ha
 }
 
 test "a frozen tab's new week waits until it has warned of the one that it would end" {
-  tab = open_with_save(days_of_bluffing(7))
+  tab = open_game("/", :moving_1_fps, saved: days_of_bluffing(7))
   under_way = days_of_bluffing(3, neighbor: :baron)
   miss_save(tab, under_way)
   tab.click("Play again")
@@ -97,7 +97,7 @@ test "a frozen tab's new week waits until it has warned of the one that it would
 }
 
 test "a reload in the middle of a raid doesn't save your cards" {
-  tab = open_yard()
+  tab = open_game(plain_link, :moving_4_fps)
   careless_monday(tab)
   tab.click("Go to sleep")
   tab.reload()
@@ -106,7 +106,7 @@ test "a reload in the middle of a raid doesn't save your cards" {
 }
 
 test "only looking at a link leaves the saved week alone" {
-  tab = open_yard()
+  tab = open_game(plain_link, :moving_4_fps)
   pick(tab, [:iris])
   tab.visit("/?yard=8&dog=baron")
   expect tab.is_visible("Baron, next door") and pile(tab, :iris) == "empty"
@@ -115,7 +115,7 @@ test "only looking at a link leaves the saved week alone" {
 }
 
 test "two tabs share a week, and a card that one chose can be buried by the other" {
-  first = open_yard()
+  first = open_game(plain_link, :moving_4_fps)
   pick(first, [:iris])
   first.click("ball")
   second = open_tab("/")
@@ -136,7 +136,7 @@ test "the game goes on with a damaged save, a bad link and no room to save" {
 }
 
 test "when storage fills up, the game doesn't slip back to its last save" {
-  tab = open_yard()
+  tab = open_game(plain_link, :moving_4_fps)
   pick(tab, [:iris])
   tab.set_storage_full(true)
   for key in "5 5 u 1".split(' ') { tab.press(key) }
@@ -145,7 +145,7 @@ test "when storage fills up, the game doesn't slip back to its last save" {
 }
 
 test "a move in a link's yard replaces the saved week" {
-  tab = open_yard()
+  tab = open_game(plain_link, :moving_4_fps)
   pick(tab, [:iris, :iris])
   tab.visit("/?yard=7&dog=baron")
   pick(tab, [:poppy])
@@ -158,7 +158,7 @@ test "a worse week doesn't replace a best score" {
   var idle = days_of_bluffing(7, neighbor: :baron)
   _ = idle.moves.pop()
   tab = open_blank_tab()
-  tab.store(:local, "week", json.encode(idle))
+  store_week(tab, idle)
   tab.store(:local, "best", `{"by_neighbor":[["baron",40]]}`)
   tab.visit("/")
   tab.click("See what he was thinking")
@@ -172,7 +172,7 @@ test "a worse week doesn't replace a best score" {
 }
 
 test "a link says that digging there ends your week, and offers the way back" {
-  tab = open_with_save(days_of_bluffing(3), address: "/?yard=8")
+  tab = open_game("/?yard=8", :moving_1_fps, saved: days_of_bluffing(3))
   expect tab.is_visible("Your first dig here ends the week that you were playing.")
   hole = tab.bounding_box(css(".hole.iris"))
   expect hole.y + hole.height <= 800.0
@@ -185,9 +185,9 @@ test "wherever a press would end a week that's under way, the page says so first
   set_time_limit(120s)
   (days, starts_over) = (each(0, 3, 7), each(false, true))
   saved = days_of_bluffing(days)
-  tab = open_with_save(saved)
+  tab = open_game("/", :moving_1_fps, saved: saved)
   for address in ["/", "/?yard=7", "/?yard=8", "/?yard=7&dog=baron", "/?yard=7&fetch=1"] {
-    tab.store(:local, "week", json.encode(saved))
+    store_week(tab, saved)
     tab.visit(address)
     if starts_over { tab.click("New week") }
     was_warned = tab.has_text(css(if starts_over { "dialog" } else { "main" }), "ends the week")
@@ -207,7 +207,7 @@ test "only fetch=1 in a link to a yard makes a fetch week" {
 
 test "undo takes back a fetch, and a reload and another tab keep it" {
   set_time_limit(120s)
-  tab = open_fetch_yard()
+  tab = open_game(fetch_link, :reduced_1_fps)
   play_by_keys(tab, idle_day.repeat(2) + "p5 p5 p5")
   expect score(tab) == 0
   play_by_keys(tab, "p5")
@@ -235,7 +235,7 @@ test "a save from before fetch opens as a plain week, which a link to fetch sets
 }
 
 test "a link opens a saved fetch week only if it's of that kind too" {
-  tab = open_with_save(fetch_week(idle_day), address: "/?yard=7&dog=pepper&fetch=1")
+  tab = open_game(fetch_link, :moving_1_fps, saved: fetch_week(idle_day))
   expect tab.texts(css(".turn h2")) == ["Tuesday dawn dig 1 of 4"]
   expect not tab.is_visible("Go back to it")
   tab.visit("/?yard=7&dog=pepper")

@@ -1,9 +1,8 @@
 // What's in view on a small screen. These need Chromium, which lays the page out.
-import json
 import test_tabs { BoundingBox, BrowserTab, css, wait }
 import ./driver {
-  Pointer, days_of_bluffing, fetch_week, is_within, open_screen, paper_kind, pixel, pile,
-  play_by_keys, saved_week, press_with, prompt, random_play, score, window_of,
+  Pointer, days_of_bluffing, fetch_link, fetch_week, is_within, open_game, paper_kind, pile, pixel,
+  play_by_keys, press_with, prompt, random_play, saved_week, score, store_week, window_of,
 }
 import ./rules/game { Refusal }
 import ./rules/helpers { idle_day, legendary_days, two_in_reach }
@@ -12,12 +11,6 @@ import ./rules/yard { Spot }
 import ./words { excuse }
 
 with test_tabs
-
-fn open_fetch_link(pointer: Pointer, width: Int, height: Int) -> BrowserTab {
-  tab = open_screen(pointer, width, height)
-  tab.visit("/?yard=7&dog=pepper&fetch=1")
-  tab
-}
 
 // The canvas always holds the whole picture, from the fence down to the bottom cards.
 const yard_and_mouth = "#yard, .forecast, .turn :is(h2, [role=status], .face, .find, .tag)"
@@ -30,7 +23,8 @@ fn shows_whole_move(tab: BrowserTab, width: Int, height: Int) -> Bool {
 
 test "a small phone on its side shows the yard, the prompt, your mouth and the tools" {
   set_time_limit(120s)
-  tab = open_fetch_link(each(Pointer.finger, Pointer.mouse), 568, 320)
+  pointer = each(Pointer.finger, Pointer.mouse)
+  tab = open_game(fetch_link, :reduced_1_fps, pointer: pointer, size: (568, 320))
   play_by_keys(tab, two_in_reach)
   expect score(tab) == 6 and prompt(tab).starts_with("Fetch!")
   expect tab.count(css(".choices button")) == 3
@@ -43,7 +37,7 @@ test "a small phone on its side shows the yard, the prompt, your mouth and the t
 test "a small phone on its side shows a fetch, the night and the next dawn" {
   set_time_limit(120s)
   pointer = each(Pointer.finger, Pointer.mouse)
-  tab = open_fetch_link(pointer, 568, 320)
+  tab = open_game(fetch_link, :reduced_1_fps, pointer: pointer, size: (568, 320))
   play_by_keys(tab, two_in_reach + "f")
   expect score(tab) == 31 and shows_whole_move(tab, 568, 320)
   press_with(tab, pointer, "Go to sleep")
@@ -80,13 +74,14 @@ fn wordiest_dusk() -> Playthrough {
 
 test "on any screen on its side, and at any point in the week, the whole move is in view" {
   set_time_limit(240s)
-  tab = open_fetch_link(each(Pointer.finger, Pointer.mouse), 568, 290)
+  pointer = each(Pointer.finger, Pointer.mouse)
+  tab = open_game(fetch_link, :reduced_1_fps, pointer: pointer, size: (568, 290))
 
   // The last raid has the longest button, and a score of three figures.
   weeks = [wordiest_dusk(), fetch_week(legendary_days.join(" . "), neighbor: :baron)]
     + [0, 4, 7, 11, 19, 26, 33].map(moves => random_play(moves, moves, moves % 2 == 1))
   for week in weeks {
-    tab.store(:local, "week", json.encode(week))
+    store_week(tab, week)
     for (width, height) in sideways_sizes {
       tab.resize(width, height)
       expect shows_whole_move(tab, width, height)
@@ -96,9 +91,9 @@ test "on any screen on its side, and at any point in the week, the whole move is
 
 test "a link's warning can only push the tools out of view, and only under 390 high" {
   set_time_limit(120s)
-  tab = open_screen(each(Pointer.finger, Pointer.mouse), 568, 290)
-  tab.store(:local, "week", json.encode(days_of_bluffing(1)))
-  tab.visit("/?yard={wordiest_dusk().seed}&fetch=1")
+  (pointer, saved) = (each(Pointer.finger, Pointer.mouse), days_of_bluffing(1))
+  link = "/?yard={wordiest_dusk().seed}&fetch=1"
+  tab = open_game(link, :reduced_1_fps, saved: saved, pointer: pointer, size: (568, 290))
   for width in [568, 639, 640, 833] {
     tab.resize(width, 290)
     expect is_within(tab, ".link-warning, {yard_and_mouth}", window_of(width, 290))
@@ -109,9 +104,8 @@ test "a link's warning can only push the tools out of view, and only under 390 h
 
 test "a week that's begun from further down the page starts in view" {
   set_time_limit(120s)
-  tab = open_screen(:finger, 568, 290)
-  tab.store(:local, "week", json.encode(fetch_week(idle_day.repeat(7))))
-  tab.visit("/")
+  finished = fetch_week(idle_day.repeat(7))
+  tab = open_game("/", :reduced_1_fps, saved: finished, pointer: :finger, size: (568, 290))
   tab.scroll_by(css(".verdict"), 0.0, 100.0)
   for target in each("Retry this yard", "Play again,Baron").split(',') { tab.tap(target) }
   expect shows_whole_move(tab, 568, 290)
@@ -128,7 +122,7 @@ fn are_labels_below_cards(tab: BrowserTab) -> Bool {
 test "on a short screen, no name or eye is over a card" {
   set_time_limit(120s)
   (width, height) = each((802, 293), (667, 331))
-  tab = open_fetch_link(:finger, width, height)
+  tab = open_game(fetch_link, :reduced_1_fps, pointer: :finger, size: (width, height))
   play_by_keys(tab, two_in_reach)
   wait(1s)
   expect [670.0, 680.0].map(y => paper_kind(pixel(tab, "#yard", 70.0, y)) else "") == ["bone", ""]
@@ -138,7 +132,8 @@ test "on a short screen, no name or eye is over a card" {
 
 test "on any screen, each hole's name and eyes are clear of the cards and of the next hole's" {
   set_time_limit(120s)
-  tab = open_fetch_link(each(Pointer.finger, Pointer.mouse), 568, 290)
+  pointer = each(Pointer.finger, Pointer.mouse)
+  tab = open_game(fetch_link, :reduced_1_fps, pointer: pointer, size: (568, 290))
   others: List<(Int, Int)> = [
     (320, 290), (320, 568), (568, 480), (568, 481), (833, 481), (1280, 800),
   ]
@@ -173,7 +168,7 @@ test "a refusal from further down the page shows its reason, and the keys still 
     ),
     ("d", css(".hole.clover"), "There's nothing in that hole."),
   )
-  tab = open_fetch_link(pointer, 844, 390)
+  tab = open_game(fetch_link, :reduced_1_fps, pointer: pointer, size: (844, 390))
   play_by_keys(tab, "q1 q1 {tool}")
   tab.scroll_by(css(".stage"), 0.0, 200.0)
   expect tab.bounding_box(css(".turn [role=status]")).y < 0.0
@@ -199,9 +194,9 @@ const refusals: List<(Text, Text, Text, Refusal)> = [
 test "wherever the page is scrolled, every refusal shows its reason, and so does its repeat" {
   set_time_limit(240s)
   (width, height) = each((568, 290), (320, 290), (320, 568), (1280, 481))
-  tab = open_fetch_link(:mouse, width, height)
+  tab = open_game(fetch_link, :reduced_1_fps, size: (width, height))
   for (script, ready, key, why) in refusals {
-    tab.store(:local, "week", json.encode(fetch_week(script)))
+    store_week(tab, fetch_week(script))
     play_by_keys(tab, ready)
     for distance in [2000.0, -2000.0, 2000.0] {
       tab.scroll_by(css("main"), 0.0, distance)
@@ -219,7 +214,7 @@ test "the second half of a refused double click or tap changes nothing" {
 
   // The middle of "Get it" is below Undo, and its left edge is below "Go to sleep".
   (script, across) = each(("q1 q1", 30.0), ("q1 q1 q5 p4", 2.0))
-  tab = open_fetch_link(pointer, 844, 390)
+  tab = open_game(fetch_link, :reduced_1_fps, pointer: pointer, size: (844, 390))
   play_by_keys(tab, script)
   for distance in 100..=260 by 40 {
     wait(1s)

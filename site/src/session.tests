@@ -1,10 +1,12 @@
 import test_tabs { css, wait }
-import ./driver { careless_monday, drawn_pile, open_yard, pick, pile, prompt, sleep_through_raid }
+import ./driver {
+  careless_monday, drawn_pile, open_game, pick, pile, plain_link, prompt, sleep_through_raid,
+}
 
 with test_tabs
 
 test "he steals the top two cards of the hole that he watched" {
-  tab = open_yard()
+  tab = open_game(plain_link, :moving_4_fps)
   careless_monday(tab)
   sleep_through_raid(tab)
   expect prompt(tab)
@@ -17,7 +19,7 @@ test "he steals the top two cards of the hole that he watched" {
 }
 
 test "a bluff in his sight draws him away from digs that he missed" {
-  tab = open_yard()
+  tab = open_game(plain_link, :moving_4_fps)
   pick(tab, [:tulip, :daisy, :iris, :poppy])
   sleep_through_raid(tab)
   expect prompt(tab) == "Biscuit raided Poppy and found nothing."
@@ -35,7 +37,7 @@ test "a bluff in his sight draws him away from digs that he missed" {
 }
 
 test "there are two midnight moves, and putting a card back isn't one" {
-  tab = open_yard()
+  tab = open_game(plain_link, :moving_4_fps)
   careless_monday(tab)
   pick(tab, [:clover])
   expect prompt(tab) == "Where should the ball go? Pick Clover again to put it back."
@@ -49,7 +51,7 @@ test "there are two midnight moves, and putting a card back isn't one" {
 }
 
 test "a card that's lifted at bedtime stays in its hole" {
-  tab = open_yard()
+  tab = open_game(plain_link, :moving_4_fps)
   pick(tab, [:tulip, :daisy, :iris, :poppy, :tulip])
   sleep_through_raid(tab)
   tab.click("Wake up")
@@ -59,7 +61,7 @@ test "a card that's lifted at bedtime stays in its hole" {
 }
 
 test "a raid's result is held back until it has been shown" {
-  tab = open_yard()
+  tab = open_game(plain_link, :moving_4_fps)
   careless_monday(tab)
   tab.double_click("Go to sleep")
   wait(1s)
@@ -72,8 +74,7 @@ test "a raid's result is held back until it has been shown" {
 }
 
 test "with reduced motion, a raid is over at once" {
-  tab = open_yard()
-  tab.set_reduced_motion(true)
+  tab = open_game(plain_link, :reduced_1_fps)
   careless_monday(tab)
   tab.click("Go to sleep")
   expect tab.is_visible("Robbed!")

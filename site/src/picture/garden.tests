@@ -1,5 +1,5 @@
-import test_tabs { BrowserTab, css, open_tab, wait }
-import ../driver { pick, pixel }
+import test_tabs { BrowserTab, css, wait }
+import ../driver { open_game, pick, pixel }
 import ../rules/week { deal }
 import ../rules/yard { layouts }
 
@@ -42,13 +42,10 @@ test "in every layout and from every gap, the shade and the eyes show what he se
   set_time_limit(240s)
   layout = each(0..layouts.size)
   seed = first_seed_with(layout)
-  tab = open_tab("/?yard={seed}")
-  tab.resize(each(1280, 360), 800)
-  tab.set_reduced_motion(true)
-  tab.set_frame_rate(2)
+  tab = open_game("/?yard={seed}", :reduced_1_fps, size: (each(1280, 360), 800))
   for patrol in deal(seed).patrols[..2] {
     for hour, gap in patrol {
-      wait(500ms)
+      wait(1s)
       expected = sight[layout][Int(gap)]
       expect drawn_lawn(tab) == expected
       expect holes_where(tab, " .now.watched") == expected

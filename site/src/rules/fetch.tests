@@ -1,5 +1,4 @@
 import random
-import ./game { Move }
 import ./helpers {
   allowed_moves, bone, bone_in_reach, bone_stolen, idle_day, legendary_days, moves_from, play_all,
 }

@@ -1,4 +1,4 @@
-import ./helpers { ball, bone, plain_week, play_all, sock }
+import ./helpers { ball, bone, plain_week, play_all }
 
 // The sock is in Clover unseen. He saw the bone and the ball go into Iris, and a bluff at Tulip.
 fn first_midnight() -> Game {

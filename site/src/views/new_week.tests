@@ -1,15 +1,14 @@
-import json
 import test_tabs { BrowserTab, css }
 import ../driver {
-  careless_monday, miss_save, open_yard, pile, play_tidy_week, fetch_week, open_with_save,
-  saved_week, Pointer, days_of_bluffing, is_within, open_screen, press_with, window_of,
+  Pointer, careless_monday, days_of_bluffing, fetch_week, is_within, miss_save, open_game, pile,
+  plain_link, play_tidy_week, press_with, saved_week, store_week, window_of,
 }
 import ../rules/helpers { idle_day }
 
 with test_tabs
 
 test "a new week warns first, can be called off, and can begin during a raid" {
-  tab = open_yard()
+  tab = open_game(plain_link, :moving_4_fps)
   careless_monday(tab)
   tab.click("New week")
   expect tab.is_visible("This ends the week that you're playing.")
@@ -24,7 +23,7 @@ test "a new week warns first, can be called off, and can begin during a raid" {
 
 test "a finished yard can be shared or retried, and its score is remembered" {
   set_time_limit(120s)
-  tab = open_yard()
+  tab = open_game(plain_link, :moving_1_fps)
   play_tidy_week(tab)
   tab.click("Share it")
   expect (tab.copied() else "").ends_with("/?yard=7&dog=biscuit")
@@ -37,7 +36,7 @@ test "a finished yard can be shared or retried, and its score is remembered" {
 }
 
 test "the switch starts as the open week has it, and chooses the new week's kind" {
-  tab = open_yard()
+  tab = open_game(plain_link, :moving_4_fps)
   for is_fetch in [false, true] {
     tab.click("New week")
     tab.click("Play fetch")
@@ -51,7 +50,7 @@ test "the switch starts as the open week has it, and chooses the new week's kind
 }
 
 test "a fetch week is shared and retried as one" {
-  tab = open_with_save(fetch_week(idle_day.repeat(7)))
+  tab = open_game("/", :moving_1_fps, saved: fetch_week(idle_day.repeat(7)))
   tab.click("Share it")
   expect (tab.copied() else "").ends_with("/?yard=7&dog=pepper&fetch=1")
   tab.click("Retry this yard")
@@ -68,8 +67,7 @@ fn is_warning_in_view(tab: BrowserTab, width: Int, height: Int) -> Bool {
 
 test "on a small phone New week shows its warning, Enter calls it off, and Baron can be reached" {
   set_time_limit(120s)
-  tab = open_screen(:finger, 320, 568)
-  tab.visit("/?yard=7")
+  tab = open_game(plain_link, :reduced_1_fps, pointer: :finger, size: (320, 568))
   tab.tap(css(".hole.poppy"))
   tab.tap("New week")
   expect is_warning_in_view(tab, 320, 568)
@@ -92,8 +90,7 @@ test "on a short screen New week shows its warning" {
     (Pointer.finger, 802, 293),
     (Pointer.mouse, 640, 325),
   )
-  tab = open_screen(pointer, width, height)
-  tab.visit("/?yard=7")
+  tab = open_game(plain_link, :reduced_1_fps, pointer: pointer, size: (width, height))
   press_with(tab, pointer, css(".hole.poppy"))
   press_with(tab, pointer, "New week")
   expect is_warning_in_view(tab, width, height)
@@ -101,11 +98,9 @@ test "on a short screen New week shows its warning" {
 
 test "a best score doesn't push the warning out of sight" {
   set_time_limit(120s)
-  tab = open_screen(:finger, 750, 340)
   var week = days_of_bluffing(7)
   _ = week.moves.pop()
-  tab.store(:local, "week", json.encode(week))
-  tab.visit("/")
+  tab = open_game("/", :reduced_1_fps, saved: week, pointer: :finger, size: (750, 340))
   for target in ["See what he was thinking", "Retry this yard", css(".hole.poppy"), "New week"] {
     tab.tap(target)
   }
@@ -116,9 +111,8 @@ test "a best score doesn't push the warning out of sight" {
 // The sizes are the least that's promised, and those on each side of a change in the layout.
 test "on any screen, New week opens with its warning in view while there's a week to lose" {
   set_time_limit(240s)
-  pointer = each(Pointer.finger, Pointer.mouse)
-  tab = open_screen(pointer, 320, 290)
-  tab.store(:local, "week", json.encode(days_of_bluffing(1)))
+  (pointer, saved) = (each(Pointer.finger, Pointer.mouse), days_of_bluffing(1))
+  tab = open_game("/", :reduced_1_fps, saved: saved, pointer: pointer, size: (320, 290))
   tab.store(:local, "best", `{"by_neighbor":[["biscuit",112],["pepper",112],["baron",112]]}`)
 
   // The week is either open, or set aside for a link's.
@@ -135,13 +129,12 @@ test "on any screen, New week opens with its warning in view while there's a wee
 
 test "if another tab gives you a week to lose while you're down at the dogs, the warning shows" {
   set_time_limit(120s)
-  tab = open_screen(:finger, 320, 290)
-  tab.visit("/")
+  tab = open_game("/", :reduced_1_fps, pointer: :finger, size: (320, 290))
   tab.tap("New week")
   tab.scroll_by(css("dialog"), 0.0, 600.0)
   expect tab.count(css("dialog .danger")) == 0
   if each(false, true) {
-    tab.store(:local, "week", json.encode(days_of_bluffing(1)))
+    store_week(tab, days_of_bluffing(1))
   } else {
     miss_save(tab, days_of_bluffing(1))
     tab.tap("Baron")

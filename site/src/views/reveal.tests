@@ -1,7 +1,7 @@
 import test_tabs { BrowserTab, TestColor, css, role }
 import ../driver {
-  days_of_bluffing, miss_save, open_yard, paper_kind, pixel, play_tidy_week, fetch_week,
-  open_fetch_yard, open_with_save, play_by_keys, score, tag_list,
+  days_of_bluffing, fetch_week, miss_save, open_game, paper_kind, pixel, plain_link, play_by_keys,
+  play_tidy_week, score, tag_list,
 }
 import ../rules/helpers { idle_day, legendary_days }
 
@@ -29,7 +29,7 @@ fn crossed_holes(tab: BrowserTab) -> List<Spot> {
 
 test "the week ends with a score, and his mental map beside the truth" {
   set_time_limit(120s)
-  tab = open_yard()
+  tab = open_game(plain_link, :moving_1_fps)
   expect tab.count(css(".side-mental")) == 0
   play_tidy_week(tab)
   expect tab.texts(css(".verdict")) == [
@@ -50,7 +50,7 @@ test "the week ends with a score, and his mental map beside the truth" {
 
 test "a tab that catches up with another finished week draws that week's maps" {
   set_time_limit(120s)
-  tab = open_yard()
+  tab = open_game(plain_link, :moving_1_fps)
   play_tidy_week(tab)
   miss_save(tab, days_of_bluffing(7))
   tab.click("Retry this yard")
@@ -58,7 +58,7 @@ test "a tab that catches up with another finished week draws that week's maps" {
 }
 
 test "a fetch week's end has its own ranks, each tag's fate, and the fetch in that night's story" {
-  tab = open_with_save(fetch_week(idle_day.repeat(7)))
+  tab = open_game("/", :moving_1_fps, saved: fetch_week(idle_day.repeat(7)))
   expect tab.texts(css(".verdict")) == [
     "25 Generous Neighbor 0 points for sets, and 25 for fetches. "
       + "You fooled Pepper on 7 of 7 nights, and he stole 0 cards. "
@@ -84,7 +84,7 @@ fn play_legendary_week(tab: BrowserTab) -> List<Int> {
 
 test "the same week earns 229 with fetch and 154 without, and each is a best score" {
   set_time_limit(120s)
-  tab = open_fetch_yard(address: "/?yard=7&dog=baron&fetch=1")
+  tab = open_game("/?yard=7&dog=baron&fetch=1", :reduced_1_fps)
   expect play_legendary_week(tab) == [0, 6, 41, 73, 110, 151, 229]
   expect tab.texts(css(".medal, .verdict h2, .verdict b"))
     == ["229", "Legend of the Lawn", "154 points for sets, and 75 for fetches."]

@@ -1,7 +1,7 @@
 import test_tabs { BrowserTab, TestColor, css, wait }
 import ../driver {
-  drawn_pile, fetch_week, open_fetch_yard, open_with_save, open_yard, pick, pile, pixel,
-  play_by_keys, sleep_through_raid,
+  Pace, drawn_pile, fetch_week, open_game, pick, pile, pixel, plain_link, play_by_keys,
+  sleep_through_raid,
 }
 import ../rules/helpers { bone_in_reach }
 import ../rules/yard { Gap, Spot }
@@ -15,7 +15,7 @@ fn shaded_holes(tab: BrowserTab) -> List<Spot> {
 }
 
 test "the lawn is shaded at just the holes that he can't see" {
-  tab = open_yard()
+  tab = open_game(plain_link, :moving_4_fps)
   expect shaded_holes(tab) == [:poppy, :tulip]
   pick(tab, [:poppy])
   wait(2s)
@@ -25,7 +25,7 @@ test "the lawn is shaded at just the holes that he can't see" {
 }
 
 test "a quick second dig isn't lured into the first one's shade" {
-  tab = open_yard()
+  tab = open_game(plain_link, :moving_4_fps)
   pick(tab, [:tulip])
   wait(500ms)
   expect tab.name_of(css(".hole.poppy")) == "Poppy, watched: empty"
@@ -35,7 +35,7 @@ test "a quick second dig isn't lured into the first one's shade" {
 }
 
 test "the eyes under a hole foretell the day" {
-  tab = open_yard()
+  tab = open_game(plain_link, :moving_4_fps)
   eyes =
     [1, 2, 3, 4].map(n => tab.attribute(css(".daisy .forecast > :nth-child({n})"), "title") else "")
   expect eyes == ["Dawn: watched", "Morning: hidden", "Afternoon: hidden", "Dusk: watched"]
@@ -48,7 +48,7 @@ fn spoken_eyes(tab: BrowserTab, spot: Spot) -> Text {
 }
 
 test "a screen reader gets a hole's eyes for the rest of the day, in either kind of week" {
-  tab = open_fetch_yard(address: each("/?yard=7", "/?yard=7&fetch=1"))
+  tab = open_game(each("/?yard=7", "/?yard=7&fetch=1"), :reduced_1_fps)
   expect spoken_eyes(tab, :daisy)
     == "Daisy is watched now, hidden in the morning, hidden in the afternoon, watched at dusk."
   play_by_keys(tab, "p5 p5")
@@ -61,7 +61,7 @@ test "a screen reader gets a hole's eyes for the rest of the day, in either kind
 }
 
 test "cards are drawn in their hole with the newest on top" {
-  tab = open_yard()
+  tab = open_game(plain_link, :moving_4_fps)
   pick(tab, [:daisy, :daisy, :iris])
   wait(2s)
   expect drawn_pile(tab, :daisy) == ["bone", "sock"]
@@ -70,7 +70,7 @@ test "cards are drawn in their hole with the newest on top" {
 }
 
 test "the eyes follow each new day's patrol" {
-  tab = open_yard()
+  tab = open_game(plain_link, :moving_4_fps)
   for _ in 0..2 {
     pick(tab, [:iris, :iris, :iris, :iris])
     sleep_through_raid(tab)
@@ -82,7 +82,7 @@ test "the eyes follow each new day's patrol" {
 }
 
 test "his face is in the gap that he's looking through" {
-  tab = open_yard()
+  tab = open_game(plain_link, :moving_4_fps)
   for gap in [Gap.left, Gap.far_right, Gap.far_left, Gap.right] {
     expect Gap.all.filter(it => pixel(tab, "#yard", F64(it.x), 121.0).r > 200) == [gap]
     pick(tab, [:iris])
@@ -108,7 +108,7 @@ fn film_him(tab: BrowserTab, tool: Str, spot: Spot) -> List<List<TestColor>> {
 test "he's drawn the same through a pretence, a burial and a digging up" {
   set_time_limit(120s)
   (spot, is_watched) = each((Spot.clover, true), (Spot.iris, false))
-  tab = open_yard()
+  tab = open_game(plain_link, :moving_4_fps)
   pick(tab, [spot, spot])
   wait(2s)
   bluff = film_him(tab, "Pretend", spot)
@@ -130,7 +130,7 @@ fn drawn_tags(tab: BrowserTab) -> List<(Spot, Int)> {
 
 test "a buried card's tag is drawn and spoken until its nightfall" {
   set_time_limit(120s)
-  tab = open_with_save(fetch_week(bone_in_reach))
+  tab = open_game("/", :moving_1_fps, saved: fetch_week(bone_in_reach))
   expect drawn_tags(tab) == [(Spot.poppy, 0), (Spot.daisy, 1), (Spot.iris, 2)]
   expect pile(tab, :poppy) == "bone tagged Wednesday"
   expect pile(tab, :daisy) == "sock on sock tagged Sunday on sock"
@@ -145,8 +145,8 @@ fn is_praise_drawn(tab: BrowserTab) -> Bool {
 }
 
 test "a fetch is praised in the picture, with motion or without, and a miss isn't" {
-  tab = open_with_save(fetch_week(bone_in_reach))
-  tab.set_reduced_motion(each(false, true))
+  pace = each(Pace.moving_1_fps, Pace.reduced_1_fps)
+  tab = open_game("/", pace, saved: fetch_week(bone_in_reach))
   play_by_keys(tab, "d1")
   expect is_praise_drawn(tab)
   play_by_keys(tab, "u p1")

@@ -1,6 +1,6 @@
 import test_tabs { BrowserTab, css, wait }
 import ../driver {
-  days_with_button, drawn_pile, fetch_week, miss_save, open_fetch_yard, open_with_save, pick, pile,
+  days_with_button, drawn_pile, fetch_link, fetch_week, miss_save, open_game, pick, pile,
   play_by_keys, prompt, saved_week, score, tag_list,
 }
 import ../rules/helpers { bone_in_reach, bone_stolen, idle_day, legendary_days, two_in_reach }
@@ -9,7 +9,7 @@ import ../rules/yard { Spot }
 with test_tabs
 
 test "Monday's list has only Monday's find, and a plain week has no list" {
-  tab = open_fetch_yard()
+  tab = open_game(fetch_link, :reduced_1_fps)
   expect tag_list(tab) == ["Wednesday bone: in your mouth"]
   tab.visit(each("/?yard=7", "/?yard=7&fetch=0"))
   expect tab.count(css(".tags, .tag")) == 0
@@ -17,7 +17,7 @@ test "Monday's list has only Monday's find, and a plain week has no list" {
 
 test "the list follows each card, and says how many lie on it" {
   set_time_limit(120s)
-  tab = open_fetch_yard()
+  tab = open_game(fetch_link, :reduced_1_fps)
   play_by_keys(tab, "q1 q2 q5 p4 s . p3 q2 w2 q5")
   expect score(tab) == 6
   expect tag_list(tab)
@@ -36,7 +36,7 @@ test "the list follows each card, and says how many lie on it" {
 }
 
 test "a miss stays one through a midnight move, until its dig is undone" {
-  tab = open_with_save(fetch_week(bone_in_reach))
+  tab = open_game("/", :moving_1_fps, saved: fetch_week(bone_in_reach))
   play_by_keys(tab, "p1 14")
   expect score(tab) == 12 and tag_list(tab)[0] == "Wednesday bone: missed"
   play_by_keys(tab, "u u")
@@ -44,7 +44,7 @@ test "a miss stays one through a midnight move, until its dig is undone" {
 }
 
 test "the list tells of a theft only once the raid has been shown" {
-  tab = open_with_save(fetch_week("q3 q2 q2 p5"))
+  tab = open_game("/", :moving_1_fps, saved: fetch_week("q3 q2 q2 p5"))
   tab.click("Go to sleep")
   expect tag_list(tab) == ["Wednesday bone: in Clover, on top"]
   wait(5s)
@@ -52,7 +52,7 @@ test "the list tells of a theft only once the raid has been shown" {
 }
 
 test "a stolen card is still listed as stolen after its day" {
-  tab = open_with_save(fetch_week(bone_stolen + idle_day.repeat(2)))
+  tab = open_game("/", :moving_1_fps, saved: fetch_week(bone_stolen + idle_day.repeat(2)))
   expect score(tab) == 0
   expect tag_list(tab) == [
     "Wednesday bone: stolen",
@@ -69,7 +69,7 @@ fn heading(tab: BrowserTab) -> Text { tab.texts(css(".turn h2")).join("") }
 fn held(tab: BrowserTab) -> List<Text> { tab.texts(css(".face:not(.vacant)")) }
 
 test "a buried card gets a button, which a full mouth refuses at no cost" {
-  tab = open_fetch_yard()
+  tab = open_game(fetch_link, :reduced_1_fps)
   expect days_with_button(tab) == []
   pick(tab, [:poppy])
   expect tab.texts(css(".tags button")) == ["Get it"]
@@ -81,7 +81,7 @@ test "a buried card gets a button, which a full mouth refuses at no cost" {
 
 test "by day a press digs the card up, whichever tool is chosen, and can be undone" {
   set_time_limit(120s)
-  tab = open_fetch_yard()
+  tab = open_game(fetch_link, :reduced_1_fps)
   play_by_keys(tab, "q1 q2 " + each("q", "p", "d"))
   tab.click(get_bone)
   expect saved_week(tab) == fetch_week("q1 q2 d1")
@@ -101,7 +101,7 @@ test "by day a press digs the card up, whichever tool is chosen, and can be undo
 
 test "at midnight a press lifts the card, and from bedtime to dawn there's no button" {
   set_time_limit(120s)
-  tab = open_with_save(fetch_week("q1 q2 q5 p4"))
+  tab = open_game("/", :moving_1_fps, saved: fetch_week("q1 q2 q5 p4"))
   tab.click(get_bone)
   expect tag_list(tab) == ["Wednesday bone: lifted from Poppy"] and days_with_button(tab) == []
   expect heading(tab) == "Midnight 2 moves left"
@@ -122,7 +122,7 @@ test "at midnight a press lifts the card, and from bedtime to dawn there's no bu
 }
 
 test "a press puts back another card that's lifted, at no cost" {
-  tab = open_with_save(fetch_week("q1 q2 q5 p4"))
+  tab = open_game("/", :moving_1_fps, saved: fetch_week("q1 q2 q5 p4"))
   pick(tab, [:iris])
   expect held(tab) == ["ball"]
   tab.click(get_bone)
@@ -134,7 +134,7 @@ test "a press puts back another card that's lifted, at no cost" {
 
 test "a press never takes the card that lies on the one you asked for" {
   script = each("q1 q1", "q1 q1 q5 p4")
-  tab = open_with_save(fetch_week(script))
+  tab = open_game("/", :moving_1_fps, saved: fetch_week(script))
   before = held(tab)
   tab.click(get_bone)
   expect prompt(tab) == "That card is covered. Only a hole's top card can come out."
@@ -147,7 +147,7 @@ test "a refused press leaves a lifted card lifted, even one from the same hole" 
     (Spot.poppy, "sock", "The card that you've lifted would go back on top of that one."),
     (Spot.iris, "ball", "That card is covered. Only a hole's top card can come out."),
   )
-  tab = open_with_save(fetch_week("q1 q1 q5 p4"))
+  tab = open_game("/", :moving_1_fps, saved: fetch_week("q1 q1 q5 p4"))
   pick(tab, [spot])
   tab.click(get_bone)
   expect prompt(tab) == why and held(tab) == [card] and heading(tab) == "Midnight 2 moves left"
@@ -156,7 +156,7 @@ test "a refused press leaves a lifted card lifted, even one from the same hole" 
 }
 
 test "a press gets its own line's card, and the keys still work after it" {
-  tab = open_with_save(fetch_week(two_in_reach))
+  tab = open_game("/", :moving_1_fps, saved: fetch_week(two_in_reach))
   expect days_with_button(tab) == ["Wednesday", "Friday"]
   tab.click("Get the sock tagged Friday")
   expect tag_list(tab)
@@ -169,13 +169,14 @@ test "a press gets its own line's card, and the keys still work after it" {
 }
 
 test "the week's end has no buttons" {
-  tab = open_with_save(fetch_week(legendary_days.join(" . ") + " .", neighbor: :baron))
+  saved = fetch_week(legendary_days.join(" . ") + " .", neighbor: :baron)
+  tab = open_game("/", :moving_1_fps, saved: saved)
   expect tag_list(tab).size == 4 and days_with_button(tab) == []
 }
 
 // Here the press would be refused, dig or lift, and in the other tab the sock is on the bone.
 test "in a tab that has missed another's moves, a press only brings it up to date" {
-  tab = open_with_save(fetch_week(each("q1", "q1 q2", "q1 q2 q5 p4")))
+  tab = open_game("/", :moving_1_fps, saved: fetch_week(each("q1", "q1 q2", "q1 q2 q5 p4")))
   miss_save(tab, fetch_week("q1 q1"))
   tab.click(get_bone)
   expect saved_week(tab) == fetch_week("q1 q1")

@@ -1,13 +1,11 @@
 import test_tabs { css }
-import ../driver {
-  fetch_week, open_fetch_yard, open_with_save, open_yard, pick, pile, play_by_keys, prompt,
-}
+import ../driver { fetch_link, fetch_week, open_game, pick, pile, plain_link, play_by_keys, prompt }
 import ../rules/helpers { bone_in_reach, bone_stolen, idle_day }
 
 with test_tabs
 
 test "you bury the card that you chose, and pick up the next find" {
-  tab = open_yard()
+  tab = open_game(plain_link, :moving_4_fps)
   expect tab.texts(css(".mouth button")) == ["bone", "sock"]
   expect tab.texts(css(".find")) == ["ball"]
   tab.click("sock")
@@ -19,7 +17,7 @@ test "you bury the card that you chose, and pick up the next find" {
 }
 
 test "pretending twice takes two digs and buries nothing" {
-  tab = open_yard()
+  tab = open_game(plain_link, :moving_4_fps)
   tab.click("Pretend")
   pick(tab, [:clover, :clover])
   expect pile(tab, :clover) == "empty"
@@ -27,7 +25,7 @@ test "pretending twice takes two digs and buries nothing" {
 }
 
 test "digging up gives the top card, and a refusal costs no time" {
-  tab = open_yard()
+  tab = open_game(plain_link, :moving_4_fps)
   pick(tab, [:iris])
   tab.click("Dig up")
   pick(tab, [:iris])
@@ -44,7 +42,7 @@ test "digging up gives the top card, and a refusal costs no time" {
 }
 
 test "the last dig warns of a find that's about to be tidied away" {
-  tab = open_yard()
+  tab = open_game(plain_link, :moving_4_fps)
   tab.click("Pretend")
   pick(tab, [:iris, :iris, :iris])
   expect prompt(tab).ends_with("Finds still waiting will be lost.")
@@ -55,7 +53,7 @@ test "the last dig warns of a find that's about to be tidied away" {
 
 test "a tag can be read on a card that's held, lifted or waiting" {
   set_time_limit(120s)
-  tab = open_fetch_yard()
+  tab = open_game(fetch_link, :reduced_1_fps)
   expect tab.texts(css(".mouth .tag")) == ["Wed"]
   expect tab.name_of(css(".mouth .bone")) == "bone tagged Wednesday"
   expect prompt(tab) == "Pick a hole to bury the bone tagged Wednesday."
@@ -68,14 +66,15 @@ test "a tag can be read on a card that's held, lifted or waiting" {
 }
 
 test "a card in your mouth loses its tag at its own nightfall, and no other" {
-  tab = open_with_save(fetch_week(bone_stolen + idle_day.repeat(5) + "p5 p5 p5"))
+  saved = fetch_week(bone_stolen + idle_day.repeat(5) + "p5 p5 p5")
+  tab = open_game("/", :moving_1_fps, saved: saved)
   expect tab.texts(css(".mouth .tag")) == ["Sun"]
   play_by_keys(tab, "p5")
   expect tab.texts(css(".face")) == ["sock", "bone"]
 }
 
 test "the prompt reminds you of today's card while it's in reach, even through a refusal" {
-  tab = open_with_save(fetch_week("q1 q2 q5 p4 s . p3 q2 w2 q5 s ."))
+  tab = open_game("/", :moving_1_fps, saved: fetch_week("q1 q2 q5 p4 s . p3 q2 w2 q5 s ."))
   reminder = "Fetch! Have the bone tagged Wednesday in your mouth at nightfall."
   expect prompt(tab) == "{reminder} Pick a hole to bury the sock tagged Friday."
   play_by_keys(tab, "d1")
@@ -89,11 +88,11 @@ test "the prompt reminds you of today's card while it's in reach, even through a
 }
 
 test "there's no reminder before a card's day, or of a card that has been stolen" {
-  tab = open_with_save(fetch_week(each(idle_day, bone_stolen + idle_day)))
+  tab = open_game("/", :moving_1_fps, saved: fetch_week(each(idle_day, bone_stolen + idle_day)))
   expect prompt(tab).starts_with("Pick a hole")
 }
 
 test "midnight's prompt tells of the fetch" {
-  tab = open_with_save(fetch_week(bone_in_reach + "d1"))
+  tab = open_game("/", :moving_1_fps, saved: fetch_week(bone_in_reach + "d1"))
   expect prompt(tab).starts_with("Fetched the bone, for 25 points. He can't see you now.")
 }
