@@ -1,7 +1,7 @@
 import test_tabs { css, wait }
 import ./driver {
-  days_with_button, fetch_link, fetch_week, open_game, pile, plain_link, play_by_keys, prompt,
-  saved_week, score, tag_list,
+  days_with_button, fetch_link, fetch_week, heading, open_game, pile, plain_link, play_by_keys,
+  prompt, saved_week, score, tag_list,
 }
 import ./rules/helpers { bone_stolen, idle_day, two_in_reach }
 
@@ -9,12 +9,12 @@ with test_tabs
 
 test "a day and a night can be played by keys alone" {
   tab = open_game(plain_link, :moving_4_fps)
-  for key in "w 4 p 1 2 u q 3 5 4 2 s s".split(' ') { tab.press(key) }
+  play_by_keys(tab, "w 4 p 1 2 u q 3 5 4 2 s s")
   wait(5s)
   expect prompt(tab) == "Biscuit raided Clover and stole a bone."
   tab.press("s")
   expect pile(tab, :daisy) == "sock" and pile(tab, :iris) == "ball"
-  expect tab.texts(css(".turn h2")) == ["Tuesday dawn dig 1 of 4"]
+  expect heading(tab) == "Tuesday dawn dig 1 of 4"
 }
 
 test "a held key digs once, and a missing card can't be chosen" {
@@ -37,18 +37,18 @@ test "keys don't dig behind the help" {
 
 test "choosing a card at midnight doesn't drop the one that you've lifted" {
   tab = open_game(plain_link, :moving_4_fps)
-  for key in "3 3 p 5 5 3 q 1".split(' ') { tab.press(key) }
+  play_by_keys(tab, "3 3 p 5 5 3 q 1")
   expect pile(tab, :poppy) == "sock" and pile(tab, :clover) == "bone"
 }
 
 test "at each step of a night, the keys for the day's tools change nothing" {
   set_time_limit(120s)
   tab = open_game(plain_link, :moving_4_fps)
-  for key in "3 3 p 5".split(' ') { tab.press(key) }
+  play_by_keys(tab, "3 3 p 5")
 
   // These are the last dig, a refused lift, a lift, a move, a second lift and going to sleep.
-  for step in "5 1 3 1 3 s".split(' ') {
-    tab.press(step)
+  for step in ["5", "1", "3", "1", "3", "s"] {
+    play_by_keys(tab, step)
     before = tab.screen()
     for command in commands.filter(command => command.id is :choose(_)) {
       tab.press(command.keys)

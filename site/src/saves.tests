@@ -1,7 +1,7 @@
 import test_tabs { BrowserTab, css, open_blank_tab, open_tab, wait }
 import ./driver {
-  careless_monday, days_of_bluffing, fetch_link, fetch_week, miss_save, open_game, pick, pile,
-  plain_link, play_by_keys, prompt, saved_week, score, sleep_through_raid, store_week,
+  careless_monday, days_of_bluffing, fetch_link, fetch_week, heading, miss_save, open_game, pick,
+  pile, plain_link, play_by_keys, prompt, saved_week, score, sleep_through_raid, store_week,
 }
 import ./rules/helpers { idle_day }
 
@@ -33,7 +33,7 @@ test "each undo takes back just one move, and that lasts through a reload" {
   // These are two burials, a digging up, a burial and two midnight moves.
   for keys in ["3", "w 3", "d 3", "5", "3 1", "5 1"] {
     screens.push(shown(tab))
-    for key in keys.split(' ') { tab.press(key) }
+    play_by_keys(tab, keys)
     expect not screens.has(shown(tab))
   }
 
@@ -67,10 +67,10 @@ test "one tab can't undo its way out of a raid that another is showing" {
 test "a tab that was frozen through a raid can't erase it, by an undo or by a move" {
   tab = open_game(plain_link, :moving_4_fps)
   careless_monday(tab)
-  var raided = json.decode<Playthrough>(tab.stored(:local, "week") else panic("it was saved"))
+  var raided = saved_week(tab)
   raided.moves.push(:sleep)
   miss_save(tab, raided)
-  for key in each("u", "3 1").split(' ') { tab.press(key) }
+  play_by_keys(tab, each("u", "3 1"))
   expect tab.stored(:local, "week") == json.encode(raided)
   expect tab.is_visible("Robbed!") and pile(tab, :clover) == "bone"
 }
@@ -81,7 +81,7 @@ test "a tab that was frozen at a week's end can't erase the week that another ha
   miss_save(tab, under_way)
   tab.click("Retry this yard")
   expect tab.stored(:local, "week") == json.encode(under_way)
-  expect tab.texts(css(".turn h2")) == ["Thursday dawn dig 1 of 4"]
+  expect heading(tab) == "Thursday dawn dig 1 of 4"
 }
 
 test "a frozen tab's new week waits until it has warned of the one that it would end" {
@@ -132,14 +132,14 @@ test "the game goes on with a damaged save, a bad link and no room to save" {
   tab.set_storage_full(true)
   tab.visit("/?yard=woof&dog=cat")
   pick(tab, [:iris])
-  expect tab.texts(css(".turn h2")) == ["Monday morning dig 2 of 4"]
+  expect heading(tab) == "Monday morning dig 2 of 4"
 }
 
 test "when storage fills up, the game doesn't slip back to its last save" {
   tab = open_game(plain_link, :moving_4_fps)
   pick(tab, [:iris])
   tab.set_storage_full(true)
-  for key in "5 5 u 1".split(' ') { tab.press(key) }
+  play_by_keys(tab, "5 5 u 1")
   expect pile(tab, :iris) == "sock on bone" and pile(tab, :poppy) == "ball"
   expect not tab.is_visible("Go back to it")
 }
@@ -177,7 +177,7 @@ test "a link says that digging there ends your week, and offers the way back" {
   hole = tab.bounding_box(css(".hole.iris"))
   expect hole.y + hole.height <= 800.0
   tab.click("Go back to it")
-  expect tab.texts(css(".turn h2")) == ["Thursday dawn dig 1 of 4"]
+  expect heading(tab) == "Thursday dawn dig 1 of 4"
   expect tab.address() == "/"
 }
 
@@ -192,7 +192,7 @@ test "wherever a press would end a week that's under way, the page says so first
     if starts_over { tab.click("New week") }
     was_warned = tab.has_text(css(if starts_over { "dialog" } else { "main" }), "ends the week")
     if starts_over { tab.click("Pepper") } else { tab.press("1") }
-    kept = json.decode<Playthrough>(tab.stored(:local, "week") else panic("it was saved"))
+    kept = saved_week(tab)
     expect was_warned == (days == 3 and kept.moves.size < saved.moves.size)
     expect not tab.has_text(css("main"), "ends the week")
   }
@@ -225,9 +225,9 @@ test "a save from before fetch opens as a plain week, which a link to fetch sets
   tab = open_blank_tab()
   tab.store(:local, "week", `{"seed":7,"neighbor":"pepper","moves":[{"dig":["iris",{"bury":0}]}]}`)
   tab.visit("/")
-  expect tab.texts(css(".turn h2")) == ["Monday morning dig 2 of 4"] and pile(tab, :iris) == "bone"
+  expect heading(tab) == "Monday morning dig 2 of 4" and pile(tab, :iris) == "bone"
   tab.visit("/?yard=7&dog=pepper&fetch=1")
-  expect tab.texts(css(".turn h2")) == ["Monday dawn dig 1 of 4"]
+  expect heading(tab) == "Monday dawn dig 1 of 4"
   expect tab.is_visible("Your first dig here ends the week that you were playing.")
   tab.click("Go back to it")
   pick(tab, [:iris])
@@ -236,9 +236,9 @@ test "a save from before fetch opens as a plain week, which a link to fetch sets
 
 test "a link opens a saved fetch week only if it's of that kind too" {
   tab = open_game(fetch_link, :moving_1_fps, saved: fetch_week(idle_day))
-  expect tab.texts(css(".turn h2")) == ["Tuesday dawn dig 1 of 4"]
+  expect heading(tab) == "Tuesday dawn dig 1 of 4"
   expect not tab.is_visible("Go back to it")
   tab.visit("/?yard=7&dog=pepper")
-  expect tab.texts(css(".turn h2")) == ["Monday dawn dig 1 of 4"]
+  expect heading(tab) == "Monday dawn dig 1 of 4"
   expect tab.is_visible("Go back to it")
 }

@@ -1,8 +1,9 @@
 // What's in view on a small screen. These need Chromium, which lays the page out.
 import test_tabs { BoundingBox, BrowserTab, css, wait }
 import ./driver {
-  Pointer, days_of_bluffing, fetch_link, fetch_week, is_within, open_game, paper_kind, pile, pixel,
-  play_by_keys, press_with, prompt, random_play, saved_week, score, store_week, window_of,
+  Pointer, days_of_bluffing, fetch_link, fetch_week, heading, is_within, open_game, paper_kind,
+  pile, pixel, play_by_keys, press_with, prompt, random_play, saved_week, score, store_week,
+  window_of,
 }
 import ./rules/game { Refusal }
 import ./rules/helpers { idle_day, legendary_days, two_in_reach }
@@ -175,7 +176,7 @@ test "a refusal from further down the page shows its reason, and the keys still 
   press_with(tab, pointer, target)
   expect is_reason_in_view(tab, reason, 844, 390)
   expect pile(tab, :poppy) == "sock on bone tagged Wednesday"
-  expect tab.texts(css(".turn h2 small")) == ["dig 3 of 4"]
+  expect heading(tab) == "Monday afternoon dig 3 of 4"
   tab.press("u")
   expect saved_week(tab) == fetch_week("q1")
 }

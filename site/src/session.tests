@@ -1,6 +1,7 @@
 import test_tabs { css, wait }
 import ./driver {
-  careless_monday, drawn_pile, open_game, pick, pile, plain_link, prompt, sleep_through_raid,
+  careless_monday, drawn_pile, heading, held, open_game, pick, pile, plain_link, prompt,
+  sleep_through_raid,
 }
 
 with test_tabs
@@ -41,10 +42,10 @@ test "there are two midnight moves, and putting a card back isn't one" {
   careless_monday(tab)
   pick(tab, [:clover])
   expect prompt(tab) == "Where should the ball go? Pick Clover again to put it back."
-  expect tab.texts(css(".face:not(.vacant)")) == ["ball"]
+  expect held(tab) == ["ball"]
   pick(tab, [:clover])
   expect tab.count(css(".face.vacant")) == 2
-  expect tab.texts(css(".turn h2")) == ["Midnight 2 moves left"]
+  expect heading(tab) == "Midnight 2 moves left"
   pick(tab, [:clover, :poppy, :clover, :poppy, :clover])
   expect prompt(tab) == "You're too tired to move any more tonight."
   expect pile(tab, :poppy) == "sock on ball" and pile(tab, :clover) == "bone"

@@ -1,5 +1,5 @@
 import test_tabs { BrowserTab, css, wait }
-import ../driver { open_game, pick, pixel }
+import ../driver { drawn_lawn, open_game, pick }
 import ../rules/week { deal }
 import ../rules/yard { layouts }
 
@@ -15,16 +15,6 @@ const sight: List<[Str; 4]> = [
   ["#oo#o", "oo#o#", "o#o#o", "#o#oo"],
   ["oo#o#", "o#o#o", "#o#oo", "o#oo#"],
 ]
-
-// Grass that's neither lit nor shaded is ".".
-fn drawn_lawn(tab: BrowserTab) -> Text {
-  Spot.all
-    .map(spot => {
-      red = pixel(tab, "#yard", F64(spot.x), 372.0).r
-      if red > 180 { "o" } else if red < 90 { "#" } else { "." }
-    })
-    .join("")
-}
 
 fn holes_where(tab: BrowserTab, selector: Str) -> Text {
   Spot.all

@@ -1,7 +1,7 @@
 import test_tabs { BrowserTab, css }
 import ../driver {
-  Pointer, careless_monday, days_of_bluffing, fetch_week, is_within, miss_save, open_game, pile,
-  plain_link, play_tidy_week, press_with, saved_week, store_week, window_of,
+  Pointer, careless_monday, days_of_bluffing, fetch_week, heading, is_within, miss_save, open_game,
+  pile, plain_link, play_tidy_week, press_with, saved_week, store_week, window_of,
 }
 import ../rules/helpers { idle_day }
 
@@ -18,7 +18,7 @@ test "a new week warns first, can be called off, and can begin during a raid" {
   tab.click("New week")
   tab.click("Pepper")
   expect tab.is_visible("Pepper, next door") and pile(tab, :clover) == "empty"
-  expect tab.texts(css(".turn h2")) == ["Monday dawn dig 1 of 4"]
+  expect heading(tab) == "Monday dawn dig 1 of 4"
 }
 
 test "a finished yard can be shared or retried, and its score is remembered" {
@@ -74,7 +74,7 @@ test "on a small phone New week shows its warning, Enter calls it off, and Baron
   tab.press("enter")
   expect not tab.is_visible("Who lives next door?")
   expect saved_week(tab).seed == 7 and pile(tab, :poppy) == "bone"
-  expect tab.texts(css(".turn h2")) == ["Monday morning dig 2 of 4"]
+  expect heading(tab) == "Monday morning dig 2 of 4"
   tab.tap("New week")
   tab.scroll_by(css("dialog"), 0.0, 600.0)
   expect is_within(tab, "[aria-label=Baron]", tab.bounding_box(css("dialog")))

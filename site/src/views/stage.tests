@@ -1,6 +1,6 @@
 import test_tabs { BrowserTab, TestColor, css, wait }
 import ../driver {
-  Pace, drawn_pile, fetch_week, open_game, pick, pile, pixel, plain_link, play_by_keys,
+  Pace, drawn_lawn, drawn_pile, fetch_week, open_game, pick, pile, pixel, plain_link, play_by_keys,
   sleep_through_raid,
 }
 import ../rules/helpers { bone_in_reach }
@@ -8,18 +8,12 @@ import ../rules/yard { Gap, Spot }
 
 with test_tabs
 
-fn is_shaded(tab: BrowserTab, spot: Spot) -> Bool { pixel(tab, "#yard", F64(spot.x), 372.0).r < 90 }
-
-fn shaded_holes(tab: BrowserTab) -> List<Spot> {
-  Spot.all.filter(spot => pixel(tab, "#yard", F64(spot.x), 372.0).r < 130)
-}
-
 test "the lawn is shaded at just the holes that he can't see" {
   tab = open_game(plain_link, :moving_4_fps)
-  expect shaded_holes(tab) == [:poppy, :tulip]
+  expect drawn_lawn(tab) == "#oo#o"
   pick(tab, [:poppy])
   wait(2s)
-  expect shaded_holes(tab) == [:daisy, :tulip]
+  expect drawn_lawn(tab) == "o#o#o"
   expect tab.name_of(css(".hole.poppy")) == "Poppy, watched: bone"
   expect tab.name_of(css(".hole.daisy")) == "Daisy, hidden: empty"
 }
@@ -29,9 +23,9 @@ test "a quick second dig isn't lured into the first one's shade" {
   pick(tab, [:tulip])
   wait(500ms)
   expect tab.name_of(css(".hole.poppy")) == "Poppy, watched: empty"
-  expect not is_shaded(tab, :poppy)
+  expect drawn_lawn(tab) == "....."
   wait(1s)
-  expect is_shaded(tab, :daisy)
+  expect drawn_lawn(tab) == "o#o#o"
 }
 
 test "the eyes under a hole foretell the day" {

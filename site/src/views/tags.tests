@@ -1,7 +1,7 @@
-import test_tabs { BrowserTab, css, wait }
+import test_tabs { css, wait }
 import ../driver {
-  days_with_button, drawn_pile, fetch_link, fetch_week, miss_save, open_game, pick, pile,
-  play_by_keys, prompt, saved_week, score, tag_list,
+  days_with_button, drawn_pile, fetch_link, fetch_week, heading, held, miss_save, open_game, pick,
+  pile, play_by_keys, prompt, saved_week, score, tag_list,
 }
 import ../rules/helpers { bone_in_reach, bone_stolen, idle_day, legendary_days, two_in_reach }
 import ../rules/yard { Spot }
@@ -27,7 +27,7 @@ test "the list follows each card, and says how many lie on it" {
   pick(tab, [:daisy, :poppy])
   expect tag_list(tab)[0] == "Wednesday bone: lifted from Poppy"
   play_by_keys(tab, "1 s . q5 q4 q4 d1")
-  expect score(tab) == 31 and tab.texts(css(".face:not(.vacant)")) == ["bone"]
+  expect score(tab) == 31 and held(tab) == ["bone"]
   expect tag_list(tab) == [
     "Wednesday bone: fetched",
     "Sunday sock: in Daisy, under 1 card",
@@ -63,10 +63,6 @@ test "a stolen card is still listed as stolen after its day" {
 }
 
 const get_bone = "Get the bone tagged Wednesday"
-
-fn heading(tab: BrowserTab) -> Text { tab.texts(css(".turn h2")).join("") }
-
-fn held(tab: BrowserTab) -> List<Text> { tab.texts(css(".face:not(.vacant)")) }
 
 test "a buried card gets a button, which a full mouth refuses at no cost" {
   tab = open_game(fetch_link, :reduced_1_fps)

@@ -1,5 +1,7 @@
 import test_tabs { css }
-import ../driver { fetch_link, fetch_week, open_game, pick, pile, plain_link, play_by_keys, prompt }
+import ../driver {
+  fetch_link, fetch_week, heading, open_game, pick, pile, plain_link, play_by_keys, prompt,
+}
 import ../rules/helpers { bone_in_reach, bone_stolen, idle_day }
 
 with test_tabs
@@ -13,7 +15,7 @@ test "you bury the card that you chose, and pick up the next find" {
   pick(tab, [:clover])
   expect pile(tab, :clover) == "sock"
   expect tab.texts(css(".mouth button")) == ["bone", "ball"]
-  expect tab.texts(css(".turn h2")) == ["Monday morning dig 2 of 4"]
+  expect heading(tab) == "Monday morning dig 2 of 4"
 }
 
 test "pretending twice takes two digs and buries nothing" {
@@ -21,7 +23,7 @@ test "pretending twice takes two digs and buries nothing" {
   tab.click("Pretend")
   pick(tab, [:clover, :clover])
   expect pile(tab, :clover) == "empty"
-  expect tab.texts(css(".turn h2")) == ["Monday afternoon dig 3 of 4"]
+  expect heading(tab) == "Monday afternoon dig 3 of 4"
 }
 
 test "digging up gives the top card, and a refusal costs no time" {
@@ -38,7 +40,7 @@ test "digging up gives the top card, and a refusal costs no time" {
   expect pile(tab, :iris) == "sock on bone"
   pick(tab, [:iris])
   expect tab.texts(css(".mouth button")) == ["ball", "sock"]
-  expect tab.texts(css(".turn h2")) == ["Monday dusk dig 4 of 4"]
+  expect heading(tab) == "Monday dusk dig 4 of 4"
 }
 
 test "the last dig warns of a find that's about to be tidied away" {
