@@ -1,8 +1,8 @@
-import ./rules/helpers { plain_week, sock }
+import ./rules/helpers { handmade_week, sock }
 import ./rules/week { deal }
 
 fn motive_after(bluffs: [Spot]) -> Text {
-  var game = Game(plain_week(), :pepper)
+  var game = Game(handmade_week(), :pepper)
   for spot in bluffs { expect game.play(:dig(spot, :pretend)) }
   expect game.play(:sleep)
   motive(game.nights[0]).story

@@ -1,17 +1,16 @@
-import ../rules/helpers { ball, bone, bone_in_reach, moves_from, plain_week, play_all, sock }
-import ../rules/week { deal }
+import ../rules/helpers { ball, bone, bone_in_reach, fetch_game, handmade_week, play_all, sock }
 
 const wide = Layout { width: 1000.0 }
 
 fn all_in_iris() -> Game {
-  var game = Game(plain_week(), :pepper)
+  var game = Game(handmade_week(), :pepper)
   for _ in 0..3 { expect game.play(:dig(:iris, :bury(0))) }
   expect game.play(:dig(:poppy, :pretend))
   game
 }
 
 test "the dog is drawn with what it carries" {
-  expect at_rest(wide, Game(plain_week(), :pepper), none).dog.carrying == [sock, bone]
+  expect at_rest(wide, Game(handmade_week(), :pepper), none).dog.carrying == [sock, bone]
   lifting = at_rest(wide, all_in_iris(), :iris)
   expect lifting.dog.carrying == [ball] and lifting.piles[4] == [sock, bone]
 }
@@ -25,9 +24,7 @@ test "after a raid, the thief stands at that hole with his loot" {
 }
 
 fn is_praised_after(script: Str, lifted: Spot? = none) -> Bool {
-  var game = Game(deal(7).with_tags(7), :pepper)
-  play_all(edit game, moves_from(bone_in_reach + script))
-  at_rest(wide, game, lifted).is_praised
+  at_rest(wide, fetch_game(bone_in_reach + script), lifted).is_praised
 }
 
 test "you're praised for tonight's fetch, until you get on with the night" {

@@ -1,11 +1,11 @@
 import ../rules/game { Dig, Move }
-import ../rules/helpers { plain_week, play_all, sock }
+import ../rules/helpers { handmade_week, play_all, sock }
 import ./frame { at_rest }
 
 const wide = Layout { width: 1000.0 }
 
 fn first_dig(spot: Spot, progress: F64) -> Frame {
-  var game = Game(plain_week(), :pepper)
+  var game = Game(handmade_week(), :pepper)
   from = at_rest(wide, game, none)
   expect game.play(:dig(spot, :bury(0)))
   Motion.dig.frame(wide, game, from, at_rest(wide, game, none), progress)
@@ -25,7 +25,7 @@ test "he watches from the gap that counted, and notices only what he can see" {
 
 // Every twentieth of the third dig at Iris, with the cards left out.
 fn frames_without_cards(third: Dig) -> List<Frame> {
-  var game = Game(plain_week(), :pepper)
+  var game = Game(handmade_week(), :pepper)
   play_all(edit game, [:dig(:iris, :bury(0)), :dig(:poppy, :bury(0))])
   from = at_rest(wide, game, none)
   expect game.play(:dig(:iris, third))
@@ -42,7 +42,7 @@ test "only the cards tell a pretence from a burial or a digging up" {
 }
 
 test "he doesn't notice a lift at midnight, though he saw the dig before it" {
-  var game = Game(plain_week(), :pepper)
+  var game = Game(handmade_week(), :pepper)
   play_all(edit game, List.filled(3, Move.dig(:iris, :bury(0))) + [Move.dig(:iris, :pretend)])
   frame = Motion.dig.frame(wide, game, at_rest(wide, game, none), at_rest(wide, game, :iris), 0.5)
   expect frame.gap is none and not frame.is_noticed

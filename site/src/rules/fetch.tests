@@ -1,18 +1,11 @@
 import random
 import ./helpers {
-  allowed_moves, bone, bone_in_reach, bone_stolen, idle_day, legendary_days, moves_from, play_all,
+  allowed_moves, bone, bone_in_reach, bone_stolen, fetch_game, idle_day, legendary_days,
+  play_script,
 }
 import ./neighbor { Neighbor }
 import ./secrecy { after }
 import ./week { deal }
-
-fn yard_seven(script: Str, neighbor: Neighbor = :pepper) -> Game {
-  var game = Game(deal(7).with_tags(7), neighbor)
-  play(edit game, script)
-  game
-}
-
-fn play(edit game: Game, script: Str) { play_all(edit game, moves_from(script)) }
 
 fn standings(game: Game) -> List<Standing> {
   game.week.tagged_by(game.day).map(card => standing(game, card))
@@ -23,56 +16,56 @@ fn fates(game: Game) -> List<Fate> {
 }
 
 test "a card that's held all week is fetched once, at its own nightfall" {
-  var game = yard_seven(idle_day.repeat(2) + "p5 p5 p5")
+  var game = fetch_game(idle_day.repeat(2) + "p5 p5 p5")
   expect game.points() == 0 and standings(game) == [:in_mouth, :settled(:tidied), :waiting]
-  play(edit game, "p5")
+  play_script(edit game, "p5")
   expect game.points() == 25
-  play(edit game, "s . " + idle_day.repeat(4))
+  play_script(edit game, "s . " + idle_day.repeat(4))
   expect game.points() == 25 and fates(game) == [:fetched, :tidied, :tidied, :tidied]
 }
 
 test "neither another bone nor another day's tag will do for a stolen bone" {
-  var game = yard_seven(bone_stolen + idle_day + "p5 p5 p5 p5")
+  var game = fetch_game(bone_stolen + idle_day + "p5 p5 p5 p5")
   expect game.stash.mouth == [Card { kind: :sock, tag: :sunday }, bone] and game.points() == 0
-  play(edit game, "s . " + idle_day.repeat(3) + "p5 p5 p5")
+  play_script(edit game, "s . " + idle_day.repeat(3) + "p5 p5 p5")
   expect game.points() == 0
-  play(edit game, "p5")
+  play_script(edit game, "p5")
   expect game.points() == 25 and fates(game) == [:stolen, :fetched, :tidied, :tidied]
 }
 
 test "the fourth dig can dig up the card, which you keep, and he sees it like any other" {
-  var game = yard_seven(bone_in_reach)
+  var game = fetch_game(bone_in_reach)
   expect game.points() == 6
   expect standings(game) == [:buried(:poppy, 0), :buried(:daisy, 1), :buried(:iris, 0)]
-  play(edit game, "d1")
+  play_script(edit game, "d1")
   expect game.points() == 31 and game.stash.mouth == [Card { kind: :bone, tag: :wednesday }]
-  play(edit game, "s")
+  play_script(edit game, "s")
   expect game.nights[2].target == :poppy
 }
 
 test "a midnight move fetches nothing" {
-  game = yard_seven(bone_in_reach + "p1 14")
+  game = fetch_game(bone_in_reach + "p1 14")
   expect game.points() == 12 and fates(game) == [:missed]
 }
 
 test "a card that the fourth dig buries is missed" {
-  game = yard_seven(idle_day.repeat(2) + "p5 p5 p5 q5")
+  game = fetch_game(idle_day.repeat(2) + "p5 p5 p5 q5")
   expect game.points() == 0 and fates(game) == [:missed, :tidied]
 }
 
 test "a later theft changes neither a fetch nor a miss" {
   (script, points, outcome) =
     each(("p5 q5 s", 0, Fate.missed), ("p5 p5 s . q5 p5 p5 p5 s", 25, Fate.fetched))
-  game = yard_seven(idle_day.repeat(2) + "p5 p5 " + script)
+  game = fetch_game(idle_day.repeat(2) + "p5 p5 " + script)
   expect game.stash.stolen == [Card { kind: :bone, tag: :wednesday }]
   expect game.points() == points and fates(game)[0] == outcome
 }
 
 test "a whole week meets the same raids with fetch or without" {
-  var game = yard_seven("", neighbor: :baron), plain = Game(deal(7), :baron), scores = List<Int>()
+  var game = fetch_game("", neighbor: :baron), plain = Game(deal(7), :baron), scores = List<Int>()
   for script in legendary_days {
-    play(edit game, script + " .")
-    play(edit plain, script + " .")
+    play_script(edit game, script + " .")
+    play_script(edit plain, script + " .")
     scores.push(game.points())
   }
 

@@ -1,8 +1,8 @@
-import ./helpers { ball, bone, plain_week, play_all }
+import ./helpers { ball, bone, handmade_week, play_all }
 
 // The sock is in Clover unseen. He saw the bone and the ball go into Iris, and a bluff at Tulip.
 fn first_midnight() -> Game {
-  var game = Game(plain_week(), :pepper)
+  var game = Game(handmade_week(), :pepper)
   play_all(edit game, [
     :dig(:clover, :bury(0)), :dig(:iris, :bury(0)), :dig(:iris, :bury(0)), :dig(:tulip, :pretend),
   ])
@@ -38,7 +38,7 @@ test "a full mouth can't lift a card, by day or by night" {
 }
 
 test "a hole takes no eighth card" {
-  var game = Game(plain_week(), :biscuit)
+  var game = Game(handmade_week(), :biscuit)
   for _ in 0..2 {
     play_all(edit game, [
       :dig(:clover, :bury(0)), :dig(:iris, :bury(0)), :dig(:iris, :bury(0)), :dig(:iris, :pretend),
@@ -55,7 +55,7 @@ test "a hole takes no eighth card" {
 test "after any moves at all, the week can be played to its end with no card missing" (
   moves: List<Move>,
 ) {
-  var game = Game(plain_week(), :baron)
+  var game = Game(handmade_week(), :baron)
   for move in moves { _ = game.play(move) }
   while game.phase != :over {
     expect game.play(:dig(:iris, :pretend)) or game.play(:sleep) or game.play(:wake)

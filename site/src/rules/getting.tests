@@ -1,12 +1,11 @@
 import random
-import ./helpers { allowed_moves, bone_in_reach, moves_from, play_all }
+import ./helpers { allowed_moves, bone_in_reach, fetch_game }
 import ./neighbor { Neighbor }
 import ./week { deal }
 
 // What each line's button would do, in yard 7.
 fn presses(script: Str, lifted: Spot? = none) -> List<Press?> {
-  var game = Game(deal(7).with_tags(7), :pepper)
-  play_all(edit game, moves_from(script))
+  game = fetch_game(script)
   game.week.tagged_by(game.day).map(card => press_for(game, card, lifted))
 }
 

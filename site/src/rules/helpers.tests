@@ -1,6 +1,8 @@
+// Cards, weeks and moves that the tests share. The steps on a page are in ../driver.tests.
 import ./cards { Card }
 import ./game { Dig, Game, Move }
-import ./week { Week }
+import ./neighbor { Neighbor }
+import ./week { Week, deal }
 import ./yard { Gap, Prop, Spot, Yard }
 
 pub const sock = Card { kind: :sock }
@@ -10,7 +12,7 @@ pub const golden_sock = Card { kind: :sock, is_golden: true }
 
 // Every day brings a sock, a bone and a ball, and the neighbor goes from left to right. The one
 // bush hides Clover at dawn, Daisy in the morning and Poppy in the afternoon.
-pub fn plain_week() -> Week {
+pub fn handmade_week() -> Week {
   finds: List<Card> = [sock, bone, ball]
   Week {
     yard: Yard { props: [Prop { kind: :bush, x: 35 }] },
@@ -51,8 +53,17 @@ pub fn moves_from(script: Str) -> List<Move> {
 
 fn spot_at(key: u8) -> Spot { Spot.all[Int(key - '1')] }
 
-// These are played in yard 7. Its tags are on Monday's bone for Wednesday, Tuesday's first sock for
-// Sunday, Wednesday's sock for Friday and Thursday's golden bone for Saturday.
+pub fn play_script(edit game: Game, script: Str) { play_all(edit game, moves_from(script)) }
+
+// Yard 7 as a fetch week, after these moves. Its tags are on Monday's bone for Wednesday, Tuesday's
+// first sock for Sunday, Wednesday's sock for Friday and Thursday's golden bone for Saturday.
+pub fn fetch_game(script: Str, neighbor: Neighbor = :pepper) -> Game {
+  var game = Game(deal(7).with_tags(7), neighbor)
+  play_script(edit game, script)
+  game
+}
+
+// The scripts from here on are for yard 7.
 pub const idle_day = "p5 p5 p5 p5 s . "
 
 // Pepper steals the tagged bone on Monday night.

@@ -36,7 +36,7 @@ test "only Baron doubts a hole that has fooled him, and never entirely" {
 }
 
 // This follows README.md's words, for one hole at a time.
-fn plain_quarters(neighbor: Neighbor, clues: [Clue], spot: Spot) -> Int {
+fn modeled_quarters(neighbor: Neighbor, clues: [Clue], spot: Spot) -> Int {
   var expected = 0, letdowns = 0
   for clue in clues {
     match clue {
@@ -56,7 +56,7 @@ fn plain_quarters(neighbor: Neighbor, clues: [Clue], spot: Spot) -> Int {
 test "each dog's map agrees with a plain model" (neighbor: Neighbor, clues: List<Clue>) {
   for spot in Spot.all {
     hunch = neighbor.mental_map(clues).at(spot)
-    expect hunch.quarters == plain_quarters(neighbor, clues, spot)
+    expect hunch.quarters == modeled_quarters(neighbor, clues, spot)
     expect hunch.freshness == (clues.find_last_where(clue => clue.spot() == spot) else -1) + 1
   }
 }
