@@ -174,8 +174,6 @@ test "a worse week doesn't replace a best score" {
 test "a link says that digging there ends your week, and offers the way back" {
   tab = open_game("/?yard=8", :moving_1_fps, saved: days_of_bluffing(3))
   expect tab.is_visible("Your first dig here ends the week that you were playing.")
-  hole = tab.bounding_box(css(".hole.iris"))
-  expect hole.y + hole.height <= 800.0
   tab.click("Go back to it")
   expect heading(tab) == "Thursday dawn dig 1 of 4"
   expect tab.address() == "/"

@@ -1,23 +1,88 @@
-// What's in view on a small screen. These need Chromium, which lays the page out.
+// What fits a screen, and what's in view on it. "New week" has its own, in views/new_week.tests.
+// These need Chromium, which lays the page out.
 import test_tabs { BoundingBox, BrowserTab, css, wait }
 import ./driver {
   Pointer, days_of_bluffing, fetch_link, fetch_week, heading, is_within, open_game, paper_kind,
-  pile, pixel, play_by_keys, press_with, prompt, random_play, saved_week, score, store_week,
-  window_of,
+  pile, pixel, plain_link, play_by_keys, press_with, prompt, random_play, saved_week, score,
+  store_week, window_of,
 }
 import ./rules/game { Refusal }
-import ./rules/helpers { idle_day, legendary_days, two_in_reach }
+import ./rules/helpers { bone_in_reach, idle_day, legendary_days, two_in_reach }
 import ./rules/playthrough { Playthrough }
 import ./rules/yard { Spot }
 import ./words { excuse }
 
 with test_tabs
 
+// ---- On any screen ----
+
+test "at any width and any point in the week, nothing sticks out of the page or its panel" {
+  set_time_limit(120s)
+  is_fetch = each(false, true)
+  tab = open_game(plain_link, :moving_4_fps)
+  for seed, moves in [0, 4, 5, 9, 20, 33, 99] {
+    store_week(tab, random_play(seed, moves, is_fetch))
+
+    // The last three are each just past a point where the layout changes.
+    for width in [320, 340, 641, 833, 1153] {
+      tab.resize(width, 700)
+      expect not tab.overflows_horizontally(css("html"))
+      expect not tab.overflows_horizontally(css(".turn, .verdict"))
+    }
+  }
+}
+
+test "on a wide screen, a link's warning doesn't push the holes out of view" {
+  tab = open_game("/?yard=8", :moving_1_fps, saved: days_of_bluffing(3))
+  expect tab.is_visible("Go back to it") and is_within(tab, ".hole", window_of(1280, 800))
+}
+
+// ---- On an upright phone ----
+
+test "on a phone, the yard and its controls fit on one screen" {
+  tab = open_game(plain_link, :moving_4_fps, size: (360, 700))
+  expect not tab.overflows_horizontally(css("html"))
+  button = tab.bounding_box("Pretend")
+  expect button.y + button.height <= 700.0
+}
+
+test "on a narrow phone, the next find stays on the screen" {
+  tab = open_game(plain_link, :moving_4_fps, size: (320, 640))
+  find = tab.bounding_box(css(".find"))
+  expect find.x + find.width <= 320.0
+}
+
+test "the Get it buttons can be read and tapped on a narrow phone" {
+  set_time_limit(120s)
+  (name, dig) = each(("Get the bone tagged Wednesday", "d1"), ("Get the sock tagged Friday", "d5"))
+  tab = open_game("/", :moving_1_fps, saved: fetch_week(two_in_reach), size: (320, 640))
+  expect tab.texts(css(".tags button")) == ["Get it", "Get it"]
+  expect is_within(tab, ".tags button", window_of(320, 1000))
+  expect not tab.overflows_horizontally(css("html, .tags, .tags li, .tags button"))
+  button = tab.bounding_box(name)
+  expect button.width >= 44.0 and button.height >= 24.0
+  tab.tap(name)
+  expect saved_week(tab) == fetch_week(two_in_reach + dig)
+}
+
+test "a score of three figures and four tags fit the narrowest phone" {
+  saved = fetch_week(legendary_days[..each(5, 7)].join(" . ") + " .", neighbor: :baron)
+  tab = open_game("/", :moving_1_fps, saved: saved, size: (320, 640))
+  expect tab.count(css(".tags li")) == 4
+  expect not tab.overflows_horizontally(css("html, .top, .tags"))
+}
+
+// ---- On a phone that's on its side ----
+
 // The canvas always holds the whole picture, from the fence down to the bottom cards.
 const yard_and_mouth = "#yard, .forecast, .turn :is(h2, [role=status], .face, .find, .tag)"
 
 fn shows_whole_move(tab: BrowserTab, width: Int, height: Int) -> Bool {
-  is_within(tab, "{yard_and_mouth}, .choices button, .top > *", window_of(width, height))
+  is_within(
+    tab,
+    "{yard_and_mouth}, .turn, .turn button, .top > *, .top button",
+    window_of(width, height),
+  )
     and not tab.bounding_box(css(".stage")).overlaps(tab.bounding_box(css(".turn")))
     and not tab.overflows_horizontally(css("html, .top, .turn, .choices button, .tags"))
 }
@@ -49,6 +114,26 @@ test "a small phone on its side shows a fetch, the night and the next dawn" {
   press_with(tab, pointer, "Wake up")
   expect tab.count(css(".face.bone")) == 2 and tab.texts(css(".find")) == ["bone", "ball"]
   expect shows_whole_move(tab, 568, 320)
+}
+
+test "a phone on its side shows each move for three days, from a link's warning on" {
+  set_time_limit(120s)
+  link = each(fetch_link, "/?yard=7&dog=pepper")
+  tab = open_game(link, :reduced_1_fps, saved: days_of_bluffing(3), size: (844, 390))
+  expect tab.is_visible("Go back to it") and shows_whole_move(tab, 844, 390)
+  for move in (bone_in_reach + "d1 s .").words() {
+    play_by_keys(tab, move)
+    expect shows_whole_move(tab, 844, 390)
+  }
+}
+
+test "the longest prompt and three waiting finds still fit a phone, either way up" {
+  tab = open_game("/", :moving_1_fps, saved: fetch_week(idle_day.repeat(2) + "p5 p5 p5"))
+  expect prompt(tab).starts_with("Fetch!") and prompt(tab).ends_with("will be lost.")
+  tab.resize(844, 390)
+  expect tab.count(css(".find")) == 3 and shows_whole_move(tab, 844, 390)
+  tab.resize(320, 640)
+  expect tab.count(css(".tag")) == 2 and is_within(tab, ".tag, .tags li", window_of(320, 1000))
 }
 
 // The corners of the sizes that are promised, and each side of the widths where the layout changes.
@@ -112,6 +197,8 @@ test "a week that's begun from further down the page starts in view" {
   expect shows_whole_move(tab, 568, 290)
 }
 
+// ---- A hole's name and eyes ----
+
 // The lowest cards, with their shadows, end 680 down a picture that's 760 tall.
 fn are_labels_below_cards(tab: BrowserTab) -> Bool {
   (stage, picture) = (tab.bounding_box(css(".stage")), tab.bounding_box(css("#yard")))
@@ -150,6 +237,8 @@ test "on any screen, each hole's name and eyes are clear of the cards and of the
     expect tab.bounding_boxes(css(".hole .name, .forecast svg")).all(box => box.height >= 11.0)
   }
 }
+
+// ---- A refusal's reason ----
 
 // It's on the screen, and in just one place for a screen reader to announce.
 fn is_reason_in_view(tab: BrowserTab, reason: Str, width: Int, height: Int) -> Bool {

@@ -1,7 +1,8 @@
 import test_tabs { BrowserTab, css }
 import ../driver {
-  Pointer, careless_monday, days_of_bluffing, fetch_week, heading, is_within, miss_save, open_game,
-  pile, plain_link, play_tidy_week, press_with, saved_week, store_week, window_of,
+  Pointer, careless_monday, days_of_bluffing, fetch_link, fetch_week, heading, is_within, miss_save,
+  open_game, pile, plain_link, play_by_keys, play_tidy_week, press_with, saved_week, store_week,
+  window_of,
 }
 import ../rules/helpers { idle_day }
 
@@ -94,6 +95,15 @@ test "on a short screen New week shows its warning" {
   press_with(tab, pointer, css(".hole.poppy"))
   press_with(tab, pointer, "New week")
   expect is_warning_in_view(tab, width, height)
+}
+
+test "at 844 by 390, New week shows its switch and every button at once" {
+  link = each(fetch_link, "/?yard=7&dog=pepper")
+  tab = open_game(link, :reduced_1_fps, size: (844, 390))
+  play_by_keys(tab, "q1")
+  tab.click("New week")
+  expect is_warning_in_view(tab, 844, 390)
+  expect is_within(tab, "dialog input, dialog button", window_of(844, 390))
 }
 
 test "a best score doesn't push the warning out of sight" {
