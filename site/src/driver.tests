@@ -181,10 +181,11 @@ pub fn paper_kind(color: TestColor) -> Text? {
   }
 }
 
-// The kinds of the cards that are drawn in a hole, from the bottom up, as told by their paper.
+// The kinds of the cards that are drawn in a hole, from the bottom up, as told by their paper. The
+// point is clear of a tag and of a set's points.
 pub fn drawn_pile(tab: BrowserTab, spot: Spot) -> List<Text> {
   [0, 1, 2, 3, 4, 5, 6].filter_map(
-    level => paper_kind(pixel(tab, "#yard", F64(spot.x) - 2.8, 659.0 - 39.0 * F64(level)))
+    level => paper_kind(pixel(tab, "#yard", F64(spot.x) + 2.8, 659.0 - 39.0 * F64(level)))
   )
 }
 

@@ -2,6 +2,7 @@ import test_tabs { BrowserTab, css, open_blank_tab, open_tab, wait }
 import ./driver {
   careless_monday, days_of_bluffing, fetch_link, fetch_week, heading, miss_save, open_game, pick,
   pile, plain_link, play_by_keys, prompt, saved_week, score, sleep_through_raid, store_week,
+  tag_list,
 }
 import ./rules/helpers { idle_day }
 
@@ -239,4 +240,30 @@ test "a link opens a saved fetch week only if it's of that kind too" {
   tab.visit("/?yard=7&dog=pepper")
   expect heading(tab) == "Monday dawn dig 1 of 4"
   expect tab.is_visible("Go back to it")
+}
+
+test "a link's dog is in lower case, and counts only beside a yard, which may be below zero" {
+  (link, dog, tags) = each(
+    ("/?yard=7&dog=Baron", "Biscuit", ""),
+    ("/?dog=baron&fetch=1", "Biscuit", ""),
+    ("/?yard=-1&dog=baron&fetch=1", "Baron", "Sunday ball: in your mouth"),
+  )
+  tab = open_game(link, :moving_1_fps)
+  expect tab.is_visible("{dog}, next door") and tag_list(tab).join("\n") == tags
+}
+
+test "a week and best scores open as they were saved, with every kind of move" {
+  tab = open_blank_tab()
+  moves = `{"dig":["poppy",{"bury":0}]},{"dig":["daisy",{"bury":1}]},{"dig":["daisy","unearth"]},`
+    + `{"dig":["tulip",{"bury":0}]},{"carry":["poppy","iris"]},"sleep","wake",`
+    + `{"dig":["clover","pretend"]}`
+  tab.store(:local, "week", `{"seed":7,"neighbor":"baron","is_fetch":true,"moves":[` + moves + "]}")
+  tab.store(:local, "best", `{"by_neighbor":[["pepper",40]],"with_fetch":[["baron",229]]}`)
+  tab.visit("/")
+  expect heading(tab) == "Tuesday morning dig 2 of 4" and tab.is_visible("Baron, next door")
+  expect tag_list(tab)[0] == "Wednesday bone: in Iris, on top"
+  tab.click("New week")
+  expect tab.texts(css("[aria-label=Baron] .badge")) == ["Your best: 229"]
+  tab.click("Play fetch")
+  expect tab.texts(css("[aria-label=Pepper] .badge")) == ["Your best: 40"]
 }

@@ -1,8 +1,9 @@
 import test_tabs { css, wait }
 import ./driver {
-  careless_monday, drawn_pile, heading, held, open_game, pick, pile, plain_link, prompt,
-  sleep_through_raid,
+  careless_monday, drawn_pile, heading, held, open_game, pick, pile, plain_link, play_by_keys,
+  prompt, sleep_through_raid,
 }
+import ./rules/yard { Spot }
 
 with test_tabs
 
@@ -79,4 +80,34 @@ test "with reduced motion, a raid is over at once" {
   careless_monday(tab)
   tab.click("Go to sleep")
   expect tab.is_visible("Robbed!")
+}
+
+test "a full hole refuses a lifted card, which stays in your mouth and can go elsewhere" {
+  set_time_limit(120s)
+  tab = open_game("/?yard=7&dog=pepper", :reduced_1_fps)
+  play_by_keys(tab, "q4 q4 q2 p1 24 s . ".repeat(2) + "q4 q2 q2 p1")
+  pick(tab, [:daisy, :tulip])
+  expect prompt(tab) == "That hole is full. Try another."
+  expect held(tab) == ["bone"] and heading(tab) == "Midnight 2 moves left"
+  pick(tab, [:iris])
+  expect heading(tab) == "Midnight 1 move left"
+  pick(tab, [:daisy, :iris])
+  expect prompt(tab) == "That's all for tonight. Did you fool him?"
+  expect pile(tab, :iris) == "bone on bone"
+}
+
+test "after a raid, picking a hole changes nothing, and the days at the top tell of each night" {
+  set_time_limit(120s)
+  tab = open_game(plain_link, :reduced_1_fps)
+  play_by_keys(tab, "q4 q2 q5 p1 s . q3 q2 q2 p5 s")
+  expect prompt(tab) == "Biscuit raided Clover and stole a sock."
+  before = tab.screen()
+  for spot in [Spot.clover, :daisy, :tulip] {
+    pick(tab, [spot])
+    expect tab.screen() == before
+  }
+
+  tab.click("Wake up")
+  expect tab.texts(css(".top li"))[..3] == ["Mon ✓", "Tue −1", "Wed"]
+  expect tab.texts(css(".today")) == ["Wed"]
 }

@@ -106,6 +106,17 @@ test "at 844 by 390, New week shows its switch and every button at once" {
   expect is_within(tab, "dialog input, dialog button", window_of(844, 390))
 }
 
+test "the dogs are in a row on a short screen that's at least 640 wide, and otherwise in a column" {
+  tab = open_game(plain_link, :reduced_1_fps)
+  tab.click("New week")
+  for (width, height, rows, columns) in [(640, 360, 1, 3), (639, 360, 3, 1), (640, 481, 3, 1)] {
+    tab.resize(width, height)
+    dogs = tab.bounding_boxes(css(".dogs button"))
+    expect dogs.count(dog => dog.x == dogs[0].x) == rows
+    expect dogs.count(dog => dog.y == dogs[0].y) == columns
+  }
+}
+
 test "a best score doesn't push the warning out of sight" {
   set_time_limit(120s)
   var week = days_of_bluffing(7)

@@ -1,7 +1,7 @@
 import test_tabs { BrowserTab, TestColor, css, role }
 import ../driver {
   days_of_bluffing, fetch_week, miss_save, open_game, paper_kind, pixel, plain_link, play_by_keys,
-  play_tidy_week, score, tag_list,
+  play_tidy_week, prompt, saved_week, score, tag_list,
 }
 import ../rules/helpers { idle_day, legendary_days }
 
@@ -46,6 +46,41 @@ test "the week ends with a score, and his mental map beside the truth" {
   expect crossed_holes(tab) == [:daisy]
   expect tab.texts(css(".story p"))
     == ["Biscuit raided Daisy and stole two socks. It was the fullest hole on his map."]
+}
+
+test "he can believe in eight cards, and his map then gives the figure and draws seven" {
+  set_time_limit(120s)
+  tab = open_game("/?yard=7&dog=pepper", :reduced_1_fps)
+  play_by_keys(tab, "q3 q3 q3 p3 s . ".repeat(4) + "q3 q3 q3 p3 s")
+  expect prompt(tab)
+    == "Pepper raided Clover and stole a golden sock and a sock. He saw 5 more down there!"
+  play_by_keys(tab, ". " + "p3 p3 p3 p3 s . ".repeat(2))
+  tab.click(role(:tab, "Sat"))
+  expect figures(tab, :mental) == "0 0 8 0 0" and drawn_cards(tab, :mental) == [0, 0, 7, 0, 0]
+  expect figures(tab, :truth) == "0 0 5 0 0"
+}
+
+test "at the week's end the keys do nothing, and each night gives his reason" {
+  set_time_limit(120s)
+  tab = open_game(plain_link, :reduced_1_fps)
+  play_by_keys(tab, "p1 p2 p2 p5 s . q3 p5 p2 p4 s . " + idle_day.repeat(5))
+  (before, week) = (tab.screen(), saved_week(tab))
+  for key in ["s", "1", "u", "f"] {
+    tab.press(key)
+    expect tab.screen() == before and saved_week(tab) == week
+  }
+
+  tab.click(role(:tab, "Mon"))
+  expect tab.texts(css(".story p")) == [
+    "Biscuit raided Poppy and found nothing. "
+      + "With no hunch at all, he tried the hole that he'd ignored for longest.",
+  ]
+  tab.click(role(:tab, "Tue"))
+  expect figures(tab, :mental) == "0 0 1 1 1" and figures(tab, :truth) == "0 0 1 0 0"
+  expect tab.texts(css(".story p")) == [
+    "Biscuit raided Tulip and found nothing. "
+      + "His best hunches were tied, and this one had the freshest clue.",
+  ]
 }
 
 test "a tab that catches up with another finished week draws that week's maps" {

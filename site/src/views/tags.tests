@@ -151,6 +151,24 @@ test "a refused press leaves a lifted card lifted, even one from the same hole" 
   expect pile(tab, :clover) == card
 }
 
+test "a lifted card is out of the picture and the list's count, but a reload puts it back" {
+  set_time_limit(120s)
+  tab = open_game(fetch_link, :reduced_1_fps)
+  play_by_keys(tab, "q1 q1 q1 p4")
+  expect tag_list(tab) == ["Wednesday bone: in Poppy, under 2 cards"]
+  pick(tab, [:poppy])
+  wait(2s)
+  expect held(tab) == ["ball"] and drawn_pile(tab, :poppy) == ["bone", "sock"]
+  expect tag_list(tab) == ["Wednesday bone: in Poppy, under 1 card"]
+  expect pile(tab, :poppy) == "ball on sock on bone tagged Wednesday"
+  tab.click(get_bone)
+  expect prompt(tab) == "That card is covered. Only a hole's top card can come out."
+  expect held(tab) == ["ball"]
+  tab.reload()
+  expect held(tab) == [] and heading(tab) == "Midnight 2 moves left"
+  expect tag_list(tab) == ["Wednesday bone: in Poppy, under 2 cards"]
+}
+
 test "a press gets its own line's card, and the keys still work after it" {
   tab = open_game("/", :moving_1_fps, saved: fetch_week(two_in_reach))
   expect days_with_button(tab) == ["Wednesday", "Friday"]
