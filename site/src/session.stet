@@ -4,6 +4,7 @@ import ./playback { Cue }
 import ./rules/cards { Card }
 import ./rules/game { Dig, Game, Move, Refusal }
 import ./rules/getting { Press, press_for }
+import ./rules/lifted { shown_mouth }
 import ./rules/playthrough { Playthrough }
 import ./rules/yard { Spot }
 import ./saves
@@ -16,8 +17,8 @@ pub live is_raid_playing = playback.cue?.motion == :raid
 // The game as the page's words tell it. They hold back a raid's result until it has been shown.
 pub live game = if @is_raid_playing and playback.cue is some(cue) { cue.game } else { @latest }
 
-// `tool` is the kind of dig that picking a hole will make. A midnight move takes two picks, and
-// `lifted` is the first. The game only changes at the second.
+// `tool` is the kind of dig that picking a hole will make. `lifted` is the first pick of a midnight
+// move, as rules/lifted.stet explains.
 data Intent { tool: Dig? = none, lifted: Spot? = none, refusal: Refusal? = none }
 
 // An intent lapses as soon as the game moves on, even if it was another tab that moved it.
@@ -29,15 +30,7 @@ pub live lifted = @intent.lifted
 pub live refusal = @intent.refusal
 pub live can_undo = @lifted is not none or saves.current.can_undo()
 
-pub live mouth = @game.stash.mouth + lifted_cards(@game, @lifted)
-
-fn lifted_cards(game: Game, lifted: Spot?) -> List<Card> {
-  if lifted is some(spot) and game.stash.hole(spot).cards.last() is some(card) {
-    [card]
-  } else {
-    []
-  }
-}
+pub live mouth = shown_mouth(@game, @lifted)
 
 fn intend(intent: Intent) { @last_intent = (saves.current, intent) }
 

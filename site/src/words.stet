@@ -2,6 +2,7 @@
 import ./rules/cards { Card }
 import ./rules/fetch { Fate, fate, is_past_nightfall, shown_tag, standing, within_reach }
 import ./rules/game { Dig, Entry, Game, Night, Refusal, points_per_fetch }
+import ./rules/lifted { LiftedCard, lifted_card }
 import ./rules/neighbor { Neighbor }
 import ./rules/week { Day, Hour }
 import ./rules/yard { Spot }
@@ -79,20 +80,15 @@ table describe_fate(outcome: Fate) -> Str {
   :tidied  => "tidied away"
 }
 
-// A lifted card is told of as the picture shows it, out of its hole.
 pub fn whereabouts(game: Game, card: Card, lifted: Spot?) -> Text {
-  match standing(game, card) {
+  match standing(game, card, lifted: lifted) {
     :waiting => "waiting"
     :in_mouth => "in your mouth"
-    :buried(spot, 0) if lifted == spot => "lifted from {spot.label}"
-    :buried(spot, under) => describe_depth(spot, if lifted == spot { under - 1 } else { under })
+    :lifted(from) => "lifted from {from.label}"
+    :buried(spot, 0) => "in {spot.label}, on top"
+    :buried(spot, under) => "in {spot.label}, under {under.with_noun("card", "cards")}"
     :settled(outcome) => describe_fate(outcome)
   }
-}
-
-fn describe_depth(spot: Spot, under: Int) -> Text {
-  if under == 0 { return "in {spot.label}, on top" }
-  "in {spot.label}, under {under.with_noun("card", "cards")}"
 }
 
 pub fn reminder(game: Game) -> Text? {
@@ -111,7 +107,7 @@ pub fn describe_nightfall(game: Game, day: Day) -> Text? {
 }
 
 pub fn midnight_prompt(game: Game, lifted: Spot?) -> Text {
-  if lifted is some(from) and game.stash.hole(from).cards.last() is some(card) {
+  if lifted_card(game, lifted) is some(LiftedCard { card, from }) {
     return "Where should the {name_card(game, card)} go? Pick {from.label} again to put it back."
   }
 

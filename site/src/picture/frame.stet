@@ -1,6 +1,7 @@
 // What the yard looks like at one instant, as plain values.
 import ../rules/cards { Card }
 import ../rules/game { Game, moves_per_night }
+import ../rules/lifted { lifted_card, shown_mouth, shown_pile }
 import ../rules/yard { Gap, Spot }
 import ./dogs { Pose }
 import ./layout { Layout, ground, prop_row }
@@ -24,11 +25,11 @@ pub data Frame {
   is_praised: Bool = false,
 }
 
-// The yard between two moves. A card that's lifted shows in your mouth, and not in its hole.
+// The yard between two moves.
 pub fn at_rest(layout: Layout, game: Game, lifted: Spot?) -> Frame {
   var frame = Frame {
     hour: if game.phase is :daylight(hour) { F64(Int(hour)) } else { 4.0 },
-    piles: game.stash.holes.map(hole => hole.cards),
+    piles: Spot.all.map(spot => shown_pile(game, lifted, spot)),
     dog: match game.diary.last() {
       some(:dug(spot, _, _)) | some(:carried(_, _, spot)) => beside(layout, spot)
       none => at_kennel(layout, game)
@@ -37,10 +38,8 @@ pub fn at_rest(layout: Layout, game: Game, lifted: Spot?) -> Frame {
     gaze: game.gap(),
   }
 
-  frame.dog.carrying = game.stash.mouth
-  if lifted is some(spot) and frame.piles[Int(spot)].pop() is some(card) {
-    frame.dog = Pose { ..beside(layout, spot), carrying: game.stash.mouth + [card] }
-  }
+  if lifted_card(game, lifted) is some(out) { frame.dog = beside(layout, out.from) }
+  frame.dog.carrying = shown_mouth(game, lifted)
 
   // The praise for a fetch lasts until you get on with the night, so it shows with no motion too.
   frame.is_praised = game.phase == :midnight(moves_per_night)

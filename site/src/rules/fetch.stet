@@ -1,14 +1,20 @@
 // How each tag stands. Nothing here changes a game.
 import ./cards { Card }
 import ./game { Game }
+import ./lifted { lifted_card, shown_pile }
 import ./stash { mouth_size }
 import ./week { Day, Hour }
 import ./yard { Spot }
 
 pub type Fate = fetched | missed | stolen | tidied
 
-// `under` is how many cards lie on it.
-pub type Standing = waiting | in_mouth | buried(Spot, under: Int) | settled(Fate)
+// `under` is how many cards lie on it, which leaves out one that's lifted.
+pub type Standing =
+  | waiting
+  | in_mouth
+  | lifted(from: Spot)
+  | buried(Spot, under: Int)
+  | settled(Fate)
 
 pub fn is_past_nightfall(game: Game, day: Day) -> Bool {
   Int(day) < Int(game.day) or (day == game.day and game.phase is not :daylight(_))
@@ -30,11 +36,12 @@ pub fn fate(game: Game, card: Card) -> Fate? {
 }
 
 // This is for a tagged card that has been found.
-pub fn standing(game: Game, card: Card) -> Standing {
+pub fn standing(game: Game, card: Card, lifted: Spot? = none) -> Standing {
   if fate(game, card) is some(outcome) { return :settled(outcome) }
   if game.stash.mouth.has(card) { return :in_mouth }
+  if lifted_card(game, lifted) is some(out) and out.card == card { return :lifted(out.from) }
   for spot in Spot.all {
-    pile = game.stash.hole(spot).cards
+    pile = shown_pile(game, lifted, spot)
     if pile.find(card) is some(level) { return :buried(spot, pile.size - 1 - level) }
   }
 
@@ -46,7 +53,7 @@ pub fn within_reach(game: Game) -> Card? {
   :daylight(hour) = game.phase else return none
   card = try game.week.wanted_on(game.day)
   match standing(game, card) {
-    :waiting | :in_mouth => card
+    :waiting | :in_mouth | :lifted(_) => card
     :buried(_, under) => {
       // Each card down to it is dug up, and all that won't fit in your mouth have to be buried. The
       // deck is too small to fill the other holes.

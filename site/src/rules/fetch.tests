@@ -129,6 +129,7 @@ test "all week, the tags' fates and the score agree with a plain model" (
         :waiting => expect game.stash.finds.has(card)
         :in_mouth => expect game.stash.mouth.has(card)
         :buried(spot, under) => expect game.stash.hole(spot).cards.reversed()[under] == card
+        :lifted(_) => panic("no card was lifted")
         :settled(_) => {}
       }
 

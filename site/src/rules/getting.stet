@@ -9,16 +9,15 @@ import ./yard { Spot }
 
 pub type Press = dig_up(Spot) | lift(Spot) | refused(Refusal)
 
-// This is none if the card has no button. `lifted` is the hole whose top card is lifted already.
+// This is none if the card has no button.
 pub fn press_for(game: Game, card: Card, lifted: Spot?) -> Press? {
   if game.phase is :raided | :over { return none }
-  :buried(spot, under) = standing(game, card) else return none
-  if lifted == spot and under == 0 { return none }
+  :buried(spot, under) = standing(game, card, lifted: lifted) else return none
   if game.lift_refusal(spot) is some(why) { return :refused(why) }
 
   // A hole only gives up its top card, and a card that's lifted from it would go back on top.
-  if lifted == spot and under == 1 { return :refused(:under_lifted) }
   if under > 0 { return :refused(:covered) }
+  if lifted == spot { return :refused(:under_lifted) }
   if game.phase is :daylight(_) { :dig_up(spot) } else { :lift(spot) }
 }
 
@@ -74,5 +73,5 @@ pub proof fn a_fair_press_is_never_refused(
   prove not game.stash.mouth.has(card) and not game.stash.tidied.has(card)
   prove not game.stash.stolen.has(card)
   prove every night in game.nights { not night.loot.has(card) }
-  prove if fate(game, card) is none { standing(game, card) == :buried(spot, 0) }
+  prove if fate(game, card) is none { standing(game, card, lifted: lifted) == :buried(spot, 0) }
 }
