@@ -1,4 +1,5 @@
 @import "stet/look";
+@import "./layouts.css";
 
 @palette { color: #b9501f; gray: warm }
 
@@ -16,7 +17,8 @@ h1, h2, h3, p { margin: 0; }
 
 main { max-width: 90rem; margin: 0 auto; padding: 0 1rem 1rem; }
 
-/* The yard gives up this much, so that a warning above it pushes nothing off the screen. */
+/* The height of `.stage` gives up this much, so that a warning above it pushes nothing off the screen. */
+main { --warning-height: 0rem; }
 main:has(> .link-warning) { --warning-height: 3.5rem; }
 
 .top { display: flex; align-items: center; gap: 0.25rem 1.5rem; min-height: 4rem; }
@@ -36,32 +38,3 @@ h3 { font: 700 0.7rem var(--font-sans); letter-spacing: 0.06em; text-transform: 
 .rival { display: flex; align-items: center; gap: 0.6rem; }
 .rival p { font-size: 0.85rem; line-height: 1.3; }
 .portrait { width: 4.25rem; flex: none; }
-
-@media (max-width: 52rem), (max-height: 30rem) and (min-width: 35.5rem) {
-  main { padding: 0 0.5rem 0.5rem; }
-  .top { min-height: 3rem; gap: 0.25rem; }
-  .top h1 { font-size: min(1.15rem, 5.4vw); }
-  .table { grid-template-columns: minmax(0, 1fr); gap: 0.5rem; }
-  .tools button { min-width: 0; padding-inline: 0.55rem; }
-  .tools span { display: none; }
-  .score { font-size: 0.75rem; }
-  aside .rival { order: 1; }
-}
-
-/* On a phone that's on its side, the yard takes the whole height, and all else goes beside it. */
-@media (max-height: 30rem) and (min-width: 35.5rem) {
-  main:has(> .table) {
-    display: grid;
-    grid-template: auto auto 1fr / minmax(0, 1fr) clamp(15.5rem, 42vw, 19.5rem);
-    column-gap: var(--margin);
-    padding: 0 var(--margin) var(--margin);
-  }
-
-  main { --margin: 0.25rem; --button-height: clamp(2.5rem, 13.5dvh, 2.75rem); }
-  .table { display: contents; }
-  .top { min-height: 0; }
-  .top h1 { font-size: min(1.15rem, 2.4vw); line-height: 1; white-space: normal; }
-  .tools button { min-height: var(--button-height); }
-  aside { grid-area: 3 / 2; gap: 0.5rem; }
-  .panel { padding: clamp(0.3rem, 5dvh - 0.6rem, 0.6rem) min(0.75rem, 1.5vw); }
-}

@@ -1,5 +1,6 @@
 // Where things go in the picture. It has a fixed height, and stretches to any width. Stretching
 // keeps straight lines straight, so the lines of sight that are drawn are those of the rules.
+// views/stage.stet passes `height` and `shaft_bottom` on to its styles.
 
 pub const height = 760.0
 pub const fence_top = 84.0

@@ -14,6 +14,7 @@ li {
 .safe { background: #d3eeb0; color: #26501c; }
 .robbed { background: #ffc9cf; color: #7d1626; }
 
+/* The days show only where the top bar has room for them, which is in part of the wide layout. */
 @media (max-width: 72rem), (max-height: 30rem) {
   ol { display: none; }
 }

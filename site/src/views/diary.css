@@ -1,3 +1,4 @@
+/* site/layouts.css changes the diary's height for narrow and sideways screens. */
 .diary { flex: 1 1 0; min-height: 5rem; overflow-y: auto; font-size: 0.85rem; }
 h3:not(:first-child) { margin-top: 0.8rem; }
 ul { margin: 0; padding: 0; list-style: none; }
@@ -12,8 +13,4 @@ li { display: flex; justify-content: space-between; align-items: center; gap: 0.
   background: #ffe27a;
   color: #3a2618;
   font-size: 0.7rem;
-}
-
-@media (max-width: 52rem), (max-height: 30rem) and (min-width: 35.5rem) {
-  .diary { flex: none; max-height: 16rem; }
 }

@@ -34,6 +34,7 @@ ul { display: grid; grid-template-columns: repeat(5, 20%); margin: 0; padding: 0
 li { margin: 0; text-align: center; font-size: 0.8rem; }
 li strong { font-size: 1.1rem; }
 
+/* Side by side, the maps would be too small to read. */
 @media (max-width: 40rem) {
   .sides, .story { grid-template-columns: 1fr; }
 }

@@ -1,29 +1,22 @@
+/* site/layouts.css changes the stage's size and place for narrow and sideways screens. */
 .stage {
   position: relative;
   display: flex;
   flex-direction: column;
   container-type: size;
-  height: clamp(30rem, 100dvh - 5.25rem - var(--warning-height, 0rem), min(56rem, 76vw));
+  height: clamp(30rem, 100dvh - 5.25rem - var(--warning-height), min(56rem, 76vw));
   border-radius: 1rem;
   overflow: hidden;
   box-shadow: 0 6px 24px #3a261833;
 }
 
 /*
-The holes end 686 down a picture that's 760 tall. Below them go a name and its eyes, which never
-shrink past 2.1rem. So in a short yard the picture stops early, and plain soil fills the rest.
+Below the holes go a name and its eyes, which never shrink past 2.1rem. So in a short yard the
+picture stops early, and plain soil fills the rest. stage.stet sets the two variables, from the
+figures in picture/layout.stet.
 */
-canvas { width: 100%; height: min(100%, (100% - 2.1rem - 1.4cqh) * 760 / 686); }
+canvas { width: 100%; height: min(100%, (100% - 2.1rem - 1.4cqh) * var(--picture-height) / var(--shaft-bottom)); }
 .stage::after { content: ""; flex: 1; background: #4d2f1c; forced-color-adjust: none; }
-
-@media (max-width: 52rem) {
-  .stage { height: clamp(22rem, 100dvh - 20rem - var(--warning-height, 0rem), 125vw); }
-}
-
-/* A yard that was much taller than it's wide would lose the tags and points at its edges. */
-@media (max-height: 30rem) and (min-width: 35.5rem) {
-  .stage { grid-area: 1 / 1 / -1; position: sticky; top: var(--margin); height: min(100dvh - 2 * var(--margin), 72vw); }
-}
 
 /* Each hole's button lies over its strip of the picture. */
 .holes { position: absolute; inset: 42% 0 0; display: grid; grid-template-columns: repeat(5, 20%); }

@@ -2,7 +2,7 @@
 import browser
 import icons { Icon }
 import ../picture/brush { Brush }
-import ../picture/layout { Layout, height }
+import ../picture/layout { Layout, height, shaft_bottom }
 import ../picture/scene
 import ../playback
 import ../rules/week { Hour }
@@ -22,7 +22,7 @@ fn animate(canvas: HTMLCanvasElement) {
 }
 
 pub view Stage() {
-  <section class="stage">
+  <section class="stage" style.--picture-height={height} style.--shaft-bottom={shaft_bottom}>
     <canvas id="yard" role="img" aria-label="The yard" on.mount={await animate(element)}></canvas>
     <div class="holes">
       for spot in Spot.all {

@@ -1,3 +1,4 @@
+/* site/layouts.css changes many of these sizes for narrow and sideways screens. */
 .turn { display: flex; flex-direction: column; gap: 0.6rem; min-height: 19.5rem; outline: none; }
 h2 { display: flex; justify-content: space-between; align-items: baseline; gap: 0.5rem; }
 h2 small { font: 0.8rem var(--font-sans); white-space: nowrap; }
@@ -60,29 +61,3 @@ h2 small { font: 0.8rem var(--font-sans); white-space: nowrap; }
 .choices button { flex: 1; min-height: 2.75rem; padding-inline: 0.5rem; }
 .choices .undo { flex: 0 0 2.75rem; }
 .choices [aria-pressed="true"] { background: var(--primary); color: var(--primary-foreground); }
-
-@media (max-width: 52rem), (max-height: 30rem) and (min-width: 35.5rem) {
-  .turn { min-height: 14rem; gap: 0.4rem; }
-  .cards { gap: 0.5rem; }
-  [role="status"] { min-height: 0; }
-  .face { height: 4.25rem; width: min(6.5rem, 50vw - 4.75rem); gap: 0; }
-  .face :global(.thing) { width: 2.6rem; }
-}
-
-/* On its side, all of this shrinks with the screen, so that the longest prompt fits 568 by 290. */
-@media (max-height: 30rem) and (min-width: 35.5rem) {
-  .turn { gap: clamp(0.25rem, 3dvh - 0.3rem, 0.4rem); font-size: clamp(0.8125rem, min(4.2dvh, 2.5vw), 1em); }
-  h2 { font-size: 1.1em; line-height: 1.2; }
-  h3 { line-height: 1; }
-  [role="status"] { line-height: 1.2; }
-  .mouth { flex: 0 0 55%; gap: 0.4rem; }
-  .face { width: 100%; height: clamp(3.4rem, 18dvh, 4.25rem); border-width: 2px; font-size: 0.7rem; line-height: 1; white-space: normal; }
-  .face :global(.thing) { width: clamp(2rem, 11dvh, 2.6rem); }
-  .waiting { flex: 1; grid-template-columns: repeat(3, minmax(0, 1fr)); gap: 0.4rem 0.1rem; }
-  .waiting h3 { grid-column: span 3; margin: 0; }
-  .find { width: auto; height: 3.4rem; }
-  .find :global(.thing) { width: 100%; }
-  .tag { left: -0.35rem; font-size: 0.7rem; line-height: 1.2; }
-  .choices { gap: 0.35rem; }
-  .choices button { min-height: var(--button-height); padding-inline: 0.25rem; font-size: inherit; }
-}
