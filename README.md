@@ -117,11 +117,11 @@ proved of the other code, such as the score, undo and the picture.
 | Your mouth never holds more than two cards, or a hole more than seven. | stash, hole |
 | A dig by day is refused only for want of a card or of room. So is each of a night's two moves from one hole to another. A refused move changes nothing, and there's always a move until the week is over. | fairness, game |
 | The score counts every set in every hole once, at the points given above, and 25 points for each fetch. It counts nothing else. | scoring, stash, game |
-| A tag earns 25 points exactly when its card is in your mouth at its day's nightfall, and never twice. No later move takes them away. | game, tagging |
-| Only the first finds of Monday to Thursday are tagged. Each tag names a different day, at least two days after its find, so no other card can stand in for it. | week, tagging |
-| Tags tell him nothing, and move no card. The same yard, dog and moves give the same finds, mouth, piles, clues, raids and refusals, with fetch or without. | tagging |
+| A tag earns 25 points exactly when its card is in your mouth at its day's nightfall, and never twice. No later move takes them away. | game, tag_proofs |
+| Only the first finds of Monday to Thursday are tagged. Each tag names a different day, at least two days after its find, so no other card can stand in for it. | week, tag_proofs |
+| Tags tell him nothing, and move no card. The same yard, dog and moves give the same finds, mouth, piles, clues, raids and refusals, with fetch or without. | tag_proofs |
 | The diary has a true entry for each dig and midnight move, and says "seen" just when he got a clue. Its lines on fetches and misses are only tested. | game, secrecy |
-| Each night is recorded with its diary, the map that he really used, the holes as they really were and the cards that he really took. The record never changes, and the week's end takes that night's two maps from it. | secrecy, game, review |
+| Each night is recorded with its diary, the map that he really used, the holes as they really were and the cards that he really took. The record never changes, and the week's end takes that night's two maps from it. | secrecy, game, week_end |
 | Undo takes back exactly the last dig or midnight move, and the game is then as it was before that move. It never takes back going to sleep or waking, and so never a raid. | playthrough |
 
 These rules of the page are proved only in part.
@@ -130,8 +130,8 @@ These rules of the page are proved only in part.
 |-|-|-|
 | He reacts alike to a pretence, a burial and a digging up. | On every frame of a dig, his gap, his height in it, his "!" and the place that he looks at are the same for all three. The "!" comes for just the digs that he sees (picture/reaction.stet). | Playing and painting those frames. Three of his pixels are compared through each kind of dig, in the light and in the shade. |
 | The shade shows what he can't see. | On every frame that has shade, it's cast from a gap that sees just the holes where the next dig would give him a clue. By day, the frame between moves always has it (picture/reaction.stet). | Painting the shade from that gap. The lawn at each hole and the eyes below it are compared with a table made by hand, in all six layouts, from all four gaps and at two widths. |
-| "Get it" gets that very card, or changes nothing. He learns from it what he would from a pretend dig, and nothing at midnight. | By day, the dig that a press chooses puts that card in your mouth, and gives him the same clue as a pretence there. At midnight a press never digs. It chooses a hole with that card on top, and the card can go unseen to any other hole with room (rules/getting.stet). | That the page makes that dig or lift and no other move, and that a refusal changes only the prompt. The key F. |
-| "Get it" isn't refused without cause. | Until its nightfall, a tagged card on top of its hole is never refused, if your mouth has room and you have a dig or a move left. That leaves out a card under one that you've lifted, which is refused though the list says "on top" (rules/getting.stet). | Which lines show a button, and the reason that's given for a refusal. |
+| "Get it" gets that very card, or changes nothing. He learns from it what he would from a pretend dig, and nothing at midnight. | By day, the dig that a press chooses puts that card in your mouth, and gives him the same clue as a pretence there. At midnight a press never digs. It chooses a hole with that card on top, and the card can go unseen to any other hole with room (rules/get_it_button.stet). | That the page makes that dig or lift and no other move, and that a refusal changes only the prompt. The key F. |
+| "Get it" isn't refused without cause. | Until its nightfall, a tagged card on top of its hole is never refused, if your mouth has room and you have a dig or a move left. That leaves out a card under one that you've lifted, which is refused though the list says "on top" (rules/get_it_button.stet). | Which lines show a button, and the reason that's given for a refusal. |
 | One tab doesn't save over moves that it has missed in another. | The page never saves the week until it has looked for another tab's moves, and found none (app.stet). This rests on Stet's experimental model of pages. | That the look (`saves.catch_up`) notices a missed save. Two tabs that save at almost the same moment can still lose a move, since browsers don't lock this storage. In Chromium, one was lost at 10 ms apart, and none at 50 ms. |
 
 These are only tested too:

@@ -3,7 +3,7 @@ import ./picture/motion { Motion }
 import ./playback { Cue }
 import ./rules/cards { Card }
 import ./rules/game { Dig, Game, Move, Refusal }
-import ./rules/getting { Press, press_for }
+import ./rules/get_it_button { Press, press_for }
 import ./rules/lifted { shown_mouth }
 import ./rules/playthrough { Playthrough }
 import ./rules/yard { Spot }

@@ -1,9 +1,9 @@
 // What the page says about a game.
 import ./rules/cards { Card }
-import ./rules/fetch { Fate, fate, is_past_nightfall, shown_tag, standing, within_reach }
 import ./rules/game { Dig, Entry, Game, Night, Refusal, points_per_fetch }
 import ./rules/lifted { LiftedCard, lifted_card }
 import ./rules/neighbor { Neighbor }
+import ./rules/tag_standing { Fate, fate, is_past_nightfall, shown_tag, standing, within_reach }
 import ./rules/week { Day, Hour }
 import ./rules/yard { Spot }
 

@@ -1,7 +1,7 @@
 // The two pictures at the week's end. They show the same slice of the yard, so that they line up.
 import ../rules/hole { depth }
 import ../rules/neighbor { Hunch, Neighbor, whole_card }
-import ../rules/review { Comparison }
+import ../rules/week_end { Comparison }
 import ../rules/yard { Spot }
 import ./brush { Brush }
 import ./dogs { Pose }

@@ -1,7 +1,7 @@
 // Paints a frame, from back to front.
-import ../rules/fetch { shown_tag }
 import ../rules/game { Game, points_per_fetch }
 import ../rules/neighbor { Neighbor }
+import ../rules/tag_standing { shown_tag }
 import ../rules/yard { Gap, Spot }
 import ./brush { Brush, ink }
 import ./dogs { Coat, Pose }

@@ -4,8 +4,9 @@ import widgets/shortcuts
 import ../keys
 import ../rules/game { points_per_fetch }
 import ../rules/hole { depth }
-import ../rules/review { Rank }
+import ../rules/ranks
 import ../rules/scoring { points_for, smallest_set }
+import ../rules/week_end
 
 // This shows until the first raid.
 pub view Primer(is_fetch: Bool) {
@@ -66,7 +67,7 @@ pub view Help(on.close) {
 }
 
 view FetchRules() {
-  ranks = Rank.all.map(rank => "{rank.fetch_least}").join(", ")
+  ranks = ranks.Rank.all.map(rank => "{rank.fetch_least}").join(", ")
 
   <p>
     <b>"Play fetch"</b>

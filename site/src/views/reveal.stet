@@ -4,7 +4,8 @@ import widgets/tabs
 import ../picture/brush { Brush }
 import ../picture/maps
 import ../rules/game { Game }
-import ../rules/review { Chapter, chapters, compare, rank_for }
+import ../rules/ranks
+import ../rules/week_end { Chapter, chapters, compare }
 import ../rules/yard { Spot }
 import ../words
 import ./diary { Entries }
@@ -40,7 +41,7 @@ pub view Reveal(game: Game, children: view()) {
 
 view Verdict(game: Game, children: view()) {
   (points, is_fetch) = (game.points(), game.week.is_fetch())
-  rank = rank_for(points, is_fetch)
+  rank = ranks.rank_for(points, is_fetch)
 
   <section class="panel verdict" tabindex="-1" autofocus>
     <div class="medal">"{points}"</div>

@@ -1,6 +1,6 @@
 // The tagged cards that have been found so far, and how each one stands.
-import ../rules/fetch { fate }
 import ../rules/game { Game }
+import ../rules/tag_standing { fate }
 import ../rules/yard { Spot }
 import ../session
 import ../words

@@ -1,9 +1,9 @@
 // The panel that says what to do now, with the cards in your mouth.
 import icons { Icon }
 import ../rules/cards { Card }
-import ../rules/fetch { shown_tag }
 import ../rules/game { Dig }
 import ../rules/stash { mouth_size }
+import ../rules/tag_standing { shown_tag }
 import ../rules/week { Hour }
 import ../session
 import ../words

@@ -1,4 +1,5 @@
-// How each tag stands. Nothing here changes a game.
+// Where each tagged card is, and what became of it. Nothing here changes a game: week.stet deals
+// the tags, and game.stet makes the fetches.
 import ./cards { Card }
 import ./game { Game }
 import ./lifted { lifted_card, shown_pile }
