@@ -1,6 +1,5 @@
 // The picture of him at the fence is honest, and gives no bluff away. Nothing here runs.
-import ../rules/game { Dig, Game }
-import ../rules/secrecy { after, allows }
+import ../rules/game { Dig, Game, after, allows }
 import ../rules/yard { Gap, Spot }
 import ./frame { Frame, at_rest }
 import ./layout { Layout }

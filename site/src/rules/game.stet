@@ -1,4 +1,5 @@
 // A week of play. Each day has four digs, then up to two midnight moves, and then a raid.
+// The code comes first, and the model that its claims compare it with is at the end.
 import ./cards { Card }
 import ./hole { Hole }
 import ./neighbor { Clue, MentalMap, Neighbor }
@@ -64,14 +65,6 @@ pub type Game {
   // No tag is fetched before its nightfall, or twice.
   claim every card in @fetched { card.tag is some(due) and has_fallen(due, @day, @phase) }
   claim every due: Day { @fetched.count(card => card.tag == due) <= 1 }
-
-spec fn has_fallen(night: Day, today: Day, phase: Phase) -> Bool {
-  Int(night) < Int(today) or (night == today and phase is not :daylight(_))
-}
-
-spec fn digs_in(diary: [Entry]) -> Int { diary.count(entry => entry is :dug(_, _, _)) }
-
-pub spec fn carries_in(diary: [Entry]) -> Int { diary.count(entry => entry is :carried(_, _, _)) }
 
 pub fn Game.new(week: Week, neighbor: Neighbor) -> Game {
   claim result.week == week and result.neighbor == neighbor
@@ -207,6 +200,83 @@ pub fn Game.play(edit self, move: Move) -> Bool {
   true
 }
 
+fn Game.dig(edit self, spot: Spot, dig: Dig) {
+  proved require @refusal(:dig(spot, dig)) is none
+
+  :daylight(hour) = @phase else panic("a dig is refused after dark")
+  was_seen = @is_watched(spot)
+  if was_seen { @clues.push(:saw_dig(spot)) }
+  deed: Deed = match dig {
+    :bury(slot) => :buried(@stash.bury(slot, spot))
+    :pretend => :pretended
+    :unearth => :unearthed(@stash.unearth(spot))
+  }
+
+  @diary.push(:dug(spot, deed, was_seen))
+  if hour.next() is some(next) {
+    @phase = :daylight(next)
+  } else {
+    @stash.tidy()
+    if @stash.mouth.first_where(card => card.tag == @day) is some(card) { @fetched.push(card) }
+    @phase = :midnight(moves_per_night)
+  }
+}
+
+fn Game.carry(edit self, from: Spot, to: Spot) {
+  proved require @refusal(:carry(from, to)) is none
+
+  :midnight(moves_left) = @phase else panic("a carry is refused except at midnight")
+  card = @stash.carry(from, to)
+  @diary.push(:carried(card, from, to))
+  @phase = :midnight(moves_left - 1)
+}
+
+fn Game.raid(edit self) {
+  proved require @phase is :midnight(_)
+
+  map = @neighbor.mental_map(@clues)
+  target = map.target()
+  holes = @stash.holes
+  loot = @stash.steal(target)
+  @clues.push(:raided(target, holes[Int(target)].cards.size, @stash.hole(target).cards.size))
+  @nights.push(Night { day: @day, diary: replace(edit @diary, []), holes, map, target, loot })
+  @phase = :raided
+}
+
+fn Game.wake(edit self) {
+  proved require @phase == :raided
+
+  if @day.next() is some(day) {
+    @stash.add_finds(@week.finds[Int(day)])
+    @day = day
+    @phase = :daylight(:dawn)
+  } else {
+    @phase = :over
+  }
+}
+
+// ---- For proofs on any subject ----
+
+pub spec fn allows(game: Game, move: Move) -> Bool { game.refusal(move) is none }
+
+// The game as this move leaves it, which is as it was if the move is refused.
+pub fn after(take game: Game, move: Move) -> Game {
+  _ = game.play(move)
+  game
+}
+
+// ---- The model ----
+// The claims above compare the code with these, which never run. They say the rules over again on
+// purpose, so don't merge them with the code: one slip would then change both.
+
+spec fn has_fallen(night: Day, today: Day, phase: Phase) -> Bool {
+  Int(night) < Int(today) or (night == today and phase is not :daylight(_))
+}
+
+spec fn digs_in(diary: [Entry]) -> Int { diary.count(entry => entry is :dug(_, _, _)) }
+
+pub spec fn carries_in(diary: [Entry]) -> Int { diary.count(entry => entry is :carried(_, _, _)) }
+
 spec fn Game.phase_after(self, move: Move) -> Phase {
   match @phase {
     :daylight(:dawn) => :daylight(:morning)
@@ -290,59 +360,4 @@ spec fn Game.loot_from(self, move: Move) -> [Card] {
   if move != :sleep { return [] }
   pile = @stash.hole(@suspect()).cards
   pile[max(pile.size - 2, 0)..].reversed()
-}
-
-fn Game.dig(edit self, spot: Spot, dig: Dig) {
-  proved require @refusal(:dig(spot, dig)) is none
-
-  :daylight(hour) = @phase else panic("a dig is refused after dark")
-  was_seen = @is_watched(spot)
-  if was_seen { @clues.push(:saw_dig(spot)) }
-  deed: Deed = match dig {
-    :bury(slot) => :buried(@stash.bury(slot, spot))
-    :pretend => :pretended
-    :unearth => :unearthed(@stash.unearth(spot))
-  }
-
-  @diary.push(:dug(spot, deed, was_seen))
-  if hour.next() is some(next) {
-    @phase = :daylight(next)
-  } else {
-    @stash.tidy()
-    if @stash.mouth.first_where(card => card.tag == @day) is some(card) { @fetched.push(card) }
-    @phase = :midnight(moves_per_night)
-  }
-}
-
-fn Game.carry(edit self, from: Spot, to: Spot) {
-  proved require @refusal(:carry(from, to)) is none
-
-  :midnight(moves_left) = @phase else panic("a carry is refused except at midnight")
-  card = @stash.carry(from, to)
-  @diary.push(:carried(card, from, to))
-  @phase = :midnight(moves_left - 1)
-}
-
-fn Game.raid(edit self) {
-  proved require @phase is :midnight(_)
-
-  map = @neighbor.mental_map(@clues)
-  target = map.target()
-  holes = @stash.holes
-  loot = @stash.steal(target)
-  @clues.push(:raided(target, holes[Int(target)].cards.size, @stash.hole(target).cards.size))
-  @nights.push(Night { day: @day, diary: replace(edit @diary, []), holes, map, target, loot })
-  @phase = :raided
-}
-
-fn Game.wake(edit self) {
-  proved require @phase == :raided
-
-  if @day.next() is some(day) {
-    @stash.add_finds(@week.finds[Int(day)])
-    @day = day
-    @phase = :daylight(:dawn)
-  } else {
-    @phase = :over
-  }
 }

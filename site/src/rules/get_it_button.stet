@@ -1,7 +1,7 @@
 // What a press of a tagged card's "Get it" button does. Nothing here changes a game.
 import ./cards { Card }
-import ./game { Game, Refusal, carries_in }
-import ./secrecy { after, allows, look_alike }
+import ./game { Game, Refusal, after, allows, carries_in }
+import ./secrecy { look_alike }
 import ./stash { copies_in }
 import ./tag_standing { fate, standing }
 import ./week { Day }

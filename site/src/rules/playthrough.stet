@@ -1,9 +1,8 @@
 // A game as it's saved: how it began, and the moves since. Loading and undoing both replay those
 // through the rules, so neither can reach a state that honest play couldn't.
 import json { Json }
-import ./game { Game, Move }
+import ./game { Game, Move, after }
 import ./neighbor { Neighbor }
-import ./secrecy { after }
 import ./week { deal }
 
 pub data Playthrough is Json {

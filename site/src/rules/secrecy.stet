@@ -1,6 +1,6 @@
 // The neighbor can't cheat. These compare two games that have looked the same from the fence,
 // whatever each one's holes really hold. Nothing here runs.
-import ./game { Dig, Game, Move }
+import ./game { Dig, Game, after, allows }
 import ./yard { Spot }
 
 pub spec fn look_alike(a: Game, b: Game) -> Bool {
@@ -10,13 +10,6 @@ pub spec fn look_alike(a: Game, b: Game) -> Bool {
     and a.day == b.day
     and a.phase == b.phase
     and a.clues == b.clues
-}
-
-pub spec fn allows(game: Game, move: Move) -> Bool { game.refusal(move) is none }
-
-pub fn after(take game: Game, move: Move) -> Game {
-  _ = game.play(move)
-  game
 }
 
 pub proof fn a_pretend_dig_looks_real(a: Game, b: Game, spot: Spot, real: Dig) {

@@ -1,8 +1,8 @@
 // What a tag earns, and that it changes nothing else. Nothing here runs.
 import ./cards { match_up }
-import ./game { Game, Move }
+import ./game { Game, Move, after }
 import ./playthrough { Playthrough, after_all }
-import ./secrecy { after, look_alike }
+import ./secrecy { look_alike }
 import ./week { Day, deal }
 import ./yard { Spot }
 

@@ -1,10 +1,10 @@
 import random
+import ./game { after }
 import ./helpers {
   allowed_moves, bone, bone_in_reach, bone_stolen, fetch_game, idle_day, legendary_days,
   play_script,
 }
 import ./neighbor { Neighbor }
-import ./secrecy { after }
 import ./week { deal }
 
 fn standings(game: Game) -> List<Standing> {
