@@ -6,11 +6,9 @@ import ./driver {
   pile, pixel, plain_link, play_by_keys, press_with, prompt, random_play, saved_week, score,
   store_week, window_of,
 }
-import ./rules/game { Refusal }
 import ./rules/helpers { bone_in_reach, idle_day, legendary_days, two_in_reach }
 import ./rules/playthrough { Playthrough }
 import ./rules/yard { Spot }
-import ./words { excuse }
 
 with test_tabs
 
@@ -240,6 +238,8 @@ test "on any screen, each hole's name and eyes are clear of the cards and of the
 
 // ---- A refusal's reason ----
 
+const covered = "That card is covered. Only a hole's top card can come out."
+
 // It's on the screen, and in just one place for a screen reader to announce.
 fn is_reason_in_view(tab: BrowserTab, reason: Str, width: Int, height: Int) -> Bool {
   prompt(tab).ends_with(reason)
@@ -251,11 +251,7 @@ test "a refusal from further down the page shows its reason, and the keys still 
   set_time_limit(120s)
   pointer = each(Pointer.finger, Pointer.mouse)
   (tool, target, reason) = each(
-    (
-      "",
-      "Get the bone tagged Wednesday",
-      "That card is covered. Only a hole's top card can come out.",
-    ),
+    ("", "Get the bone tagged Wednesday", covered),
     ("d", css(".hole.clover"), "There's nothing in that hole."),
   )
   tab = open_game(fetch_link, :reduced_1_fps, pointer: pointer, size: (844, 390))
@@ -271,13 +267,13 @@ test "a refusal from further down the page shows its reason, and the keys still 
 }
 
 // Each is a week so far, the keys that get ready, the key that's refused, and why.
-const refusals: List<(Text, Text, Text, Refusal)> = [
-  ("q1", "", "s", :wrong_time),
-  ("q1", "d", "1", :mouth_full),
-  ("q1 q1 q1 p4", "", "3", :hole_empty),
-  ("q1 q2 q5 p4 13 31", "", "1", :too_tired),
-  ("q1 q2 q5 p4 s . p3 w4 w2 q2 s . q1 q4", "", "f", :covered),
-  ("q4 q4 q2 p1 24 s . q4 q4 q2 p1 24 s . q4", "", "4", :hole_full),
+const refusals: List<(Text, Text, Text, Text)> = [
+  ("q1", "", "s", "You can't do that now."),
+  ("q1", "d", "1", "Your mouth is full. It only holds two cards."),
+  ("q1 q1 q1 p4", "", "3", "There's nothing in that hole."),
+  ("q1 q2 q5 p4 13 31", "", "1", "You're too tired to move any more tonight."),
+  ("q1 q2 q5 p4 s . p3 w4 w2 q2 s . q1 q4", "", "f", covered),
+  ("q4 q4 q2 p1 24 s . q4 q4 q2 p1 24 s . q4", "", "4", "That hole is full. Try another."),
 ]
 
 // The prompt is above the screen at the foot of the page, and below it at the top of a short one.
@@ -291,7 +287,7 @@ test "wherever the page is scrolled, every refusal shows its reason, and so does
     for distance in [2000.0, -2000.0, 2000.0] {
       tab.scroll_by(css("main"), 0.0, distance)
       tab.press(key)
-      expect is_reason_in_view(tab, excuse(why), width, height)
+      expect is_reason_in_view(tab, why, width, height)
       expect saved_week(tab) == fetch_week(script)
     }
   }
@@ -322,7 +318,7 @@ test "the second half of a refused double click or tap changes nothing" {
       }
     }
 
-    expect is_reason_in_view(tab, excuse(:covered), 844, 390)
+    expect is_reason_in_view(tab, covered, 844, 390)
     expect saved_week(tab) == fetch_week(script)
   }
 }

@@ -2,13 +2,14 @@
 import ./picture/motion { Motion }
 import ./playback { Cue }
 import ./rules/cards { Card }
-import ./rules/game { Dig, Game, Move, Refusal }
+import ./rules/game { Dig, Game, Move }
 import ./rules/get_it_button { Press, press_for }
 import ./rules/lifted { shown_mouth }
 import ./rules/playthrough { Playthrough }
 import ./rules/yard { Spot }
 import ./saves
 import ./sound { Sound }
+import ./words
 
 pub live latest = saves.current.replay()
 
@@ -18,8 +19,8 @@ pub live is_raid_playing = playback.cue?.motion == :raid
 pub live game = if @is_raid_playing and playback.cue is some(cue) { cue.game } else { @latest }
 
 // `tool` is the kind of dig that picking a hole will make. `lifted` is the first pick of a midnight
-// move, as rules/lifted.stet explains.
-data Intent { tool: Dig? = none, lifted: Spot? = none, refusal: Refusal? = none }
+// move, as rules/lifted.stet explains. `excuse` says why the last thing tried was refused.
+data Intent { tool: Dig? = none, lifted: Spot? = none, excuse: Text? = none }
 
 // An intent lapses as soon as the game moves on, even if it was another tab that moved it.
 var last_intent = (saves.current, Intent {})
@@ -27,7 +28,7 @@ live intent = if @last_intent.0 == saves.current { @last_intent.1 } else { Inten
 
 pub live tool = @intent.tool else usual_tool(@latest)
 pub live lifted = @intent.lifted
-pub live refusal = @intent.refusal
+pub live excuse = @intent.excuse
 pub live can_undo = @lifted is not none or saves.current.can_undo()
 
 pub live mouth = shown_mouth(@game, @lifted)
@@ -55,7 +56,7 @@ pub fn pick_hole(spot: Spot) {
 fn pick_at_midnight(spot: Spot) {
   if @lifted == spot { return lift(none) }
   if @lifted is some(from) { return play(:carry(from, spot)) }
-  if @latest.lift_refusal(spot) is some(why) { refuse(why) } else { lift(spot) }
+  if @latest.lift_refusal(spot) is some(why) { refuse(words.excuse(why)) } else { lift(spot) }
 }
 
 // What a tagged card's "Get it" button would do, or none if it has no button.
@@ -69,7 +70,8 @@ pub fn get(card: Card) {
   match press {
     :dig_up(spot) => play(:dig(spot, :unearth))
     :lift(spot) => lift(spot)
-    :refused(why) => refuse(why)
+    :refused(why) => refuse(words.excuse(why))
+    :blocked(obstacle) => refuse(words.describe_obstacle(obstacle))
   }
 }
 
@@ -80,14 +82,14 @@ fn lift(spot: Spot?) {
 }
 
 // The prompt gives the reason. Scrolling to it leaves the focus where it is.
-fn refuse(why: Refusal) {
-  intend(Intent { ..@intent, refusal: why })
+fn refuse(why: Str) {
+  intend(Intent { ..@intent, excuse: why })
   Window.scroll_into_view("prompt")
 }
 
 pub fn play(move: Move) {
   if saves.catch_up() { return }
-  if @latest.refusal(move) is some(why) { return refuse(why) }
+  if @latest.refusal(move) is some(why) { return refuse(words.excuse(why)) }
   points_before = @latest.points()
   animate(motion_of(move))
   saves.add(move)

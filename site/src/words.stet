@@ -1,6 +1,7 @@
 // What the page says about a game.
 import ./rules/cards { Card }
 import ./rules/game { Dig, Entry, Game, Night, Refusal, points_per_fetch }
+import ./rules/get_it_button { Obstacle }
 import ./rules/lifted { LiftedCard, lifted_card }
 import ./rules/neighbor { Neighbor }
 import ./rules/tag_standing { Fate, fate, is_past_nightfall, shown_tag, standing, within_reach }
@@ -15,6 +16,9 @@ pub table excuse(refusal: Refusal) -> Str {
   :hole_empty   => "There's nothing in that hole."
   :same_hole    => "It's already there."
   :too_tired    => "You're too tired to move any more tonight."
+}
+
+pub table describe_obstacle(obstacle: Obstacle) -> Str {
   :covered      => "That card is covered. Only a hole's top card can come out."
   :under_lifted => "The card that you've lifted would go back on top of that one."
 }

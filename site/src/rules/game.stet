@@ -22,8 +22,6 @@ pub type Refusal =
   | hole_empty
   | same_hole
   | too_tired
-  | covered
-  | under_lifted
 
 // The diary has the whole truth. It's for the player, and the neighbor never reads it.
 pub type Deed = buried(Card) | pretended | unearthed(Card)

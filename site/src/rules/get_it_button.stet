@@ -7,7 +7,10 @@ import ./tag_standing { fate, standing }
 import ./week { Day }
 import ./yard { Spot }
 
-pub type Press = dig_up(Spot) | lift(Spot) | refused(Refusal)
+// A move names only a hole, but a press names a card, so another card can be in its way.
+pub type Obstacle = covered | under_lifted
+
+pub type Press = dig_up(Spot) | lift(Spot) | refused(Refusal) | blocked(Obstacle)
 
 // This is none if the card has no button.
 pub fn press_for(game: Game, card: Card, lifted: Spot?) -> Press? {
@@ -16,8 +19,8 @@ pub fn press_for(game: Game, card: Card, lifted: Spot?) -> Press? {
   if game.lift_refusal(spot) is some(why) { return :refused(why) }
 
   // A hole only gives up its top card, and a card that's lifted from it would go back on top.
-  if under > 0 { return :refused(:covered) }
-  if lifted == spot { return :refused(:under_lifted) }
+  if under > 0 { return :blocked(:covered) }
+  if lifted == spot { return :blocked(:under_lifted) }
   if game.phase is :daylight(_) { :dig_up(spot) } else { :lift(spot) }
 }
 

@@ -11,7 +11,7 @@ fn presses(script: Str, lifted: Spot? = none) -> List<Press?> {
 
 test "by day, a card on top is dug up whatever its day, and one that's covered stays" {
   expect presses(bone_in_reach)
-    == [some(:dig_up(:poppy)), some(:refused(:covered)), some(:dig_up(:iris))]
+    == [some(:dig_up(:poppy)), some(:blocked(:covered)), some(:dig_up(:iris))]
 }
 
 test "a card that's held, missed or asleep in its hole has no button" {
@@ -28,8 +28,8 @@ test "a press needs room in your mouth, and at midnight a move" {
 test "a lifted card is only in the way if it came from the same hole" {
   expect presses("q1 q2 q5 p4", lifted: :iris) == [some(:lift(:poppy))]
   expect presses("q1 q2 q5 p4", lifted: :poppy) == [none]
-  expect presses("q1 q1 q5 p4", lifted: :poppy) == [some(:refused(:under_lifted))]
-  expect presses("q1 q1 q1 p4", lifted: :poppy) == [some(:refused(:covered))]
+  expect presses("q1 q1 q5 p4", lifted: :poppy) == [some(:blocked(:under_lifted))]
+  expect presses("q1 q1 q1 p4", lifted: :poppy) == [some(:blocked(:covered))]
 }
 
 // The model tries every move that's allowed, and sees which hole's would take this card.

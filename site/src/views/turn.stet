@@ -105,9 +105,9 @@ view Tag(card: Card) {
 }
 
 view Prompt(text: Str, note: Text? = none) {
-  <p id="prompt" role="status" class.danger={session.refusal is not none}>
+  <p id="prompt" role="status" class.danger={session.excuse is not none}>
     if note is some(news) { <b>"{news} "</b> }
-    if session.refusal is some(refusal) { {words.excuse(refusal)} } else { {text} }
+    if session.excuse is some(excuse) { {excuse} } else { {text} }
   </p>
 }
 
