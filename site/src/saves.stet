@@ -1,7 +1,7 @@
 // The playthrough that's open, which is kept in the browser along with the best scores.
 import json { Json }
-import router
 import storage
+import ./links
 import ./rules/game { Move }
 import ./rules/neighbor { Neighbor }
 import ./rules/playthrough { Playthrough }
@@ -28,9 +28,7 @@ pub live is_week_set_aside =
 
 // A link's yard comes first, then the saved week, and then a new one.
 fn opening() -> Playthrough {
-  seed = router.query("yard")?.to_int() else return @stored.found else fresh(:biscuit)
-  neighbor = Neighbor.from_name(router.query("dog") else "") else :biscuit
-  linked = Playthrough { seed, neighbor, is_fetch: router.query("fetch") == "1" }
+  linked = links.read_address() else return @stored.found else fresh(:biscuit)
   if @stored.found is some(saved) and saved.restarted() == linked { saved } else { linked }
 }
 
@@ -67,17 +65,12 @@ pub fn undo() {
 
 pub fn leave_link() {
   follow_save()
-  drop_link()
+  links.clear_address()
 }
 
 fn save() {
   @stored.set(@current)
-  drop_link()
-}
-
-// With a link still in the address, a reload would go back to its yard.
-fn drop_link() {
-  if router.query("yard") is not none { router.replace("/") }
+  links.clear_address()
 }
 
 pub fn best_against(neighbor: Neighbor, is_fetch: Bool) -> Int? {

@@ -197,13 +197,6 @@ test "wherever a press would end a week that's under way, the page says so first
   }
 }
 
-test "only fetch=1 in a link to a yard makes a fetch week" {
-  address = each("/?yard=7&fetch=1", "/?yard=7", "/?yard=7&fetch=0", "/?yard=7&fetch=true", "/")
-  tab = open_tab(address)
-  pick(tab, [:iris])
-  expect saved_week(tab).is_fetch == address.ends_with("fetch=1")
-}
-
 test "undo takes back a fetch, and a reload and another tab keep it" {
   set_time_limit(120s)
   tab = open_game(fetch_link, :reduced_1_fps)
@@ -240,16 +233,6 @@ test "a link opens a saved fetch week only if it's of that kind too" {
   tab.visit("/?yard=7&dog=pepper")
   expect heading(tab) == "Monday dawn dig 1 of 4"
   expect tab.is_visible("Go back to it")
-}
-
-test "a link's dog is in lower case, and counts only beside a yard, which may be below zero" {
-  (link, dog, tags) = each(
-    ("/?yard=7&dog=Baron", "Biscuit", ""),
-    ("/?dog=baron&fetch=1", "Biscuit", ""),
-    ("/?yard=-1&dog=baron&fetch=1", "Baron", "Sunday ball: in your mouth"),
-  )
-  tab = open_game(link, :moving_1_fps)
-  expect tab.is_visible("{dog}, next door") and tag_list(tab).join("\n") == tags
 }
 
 test "a week and best scores open as they were saved, with every kind of move" {

@@ -1,7 +1,7 @@
 // The ways to begin another week.
-import browser
 import widgets/dialog
 import widgets/toasts
+import ../links
 import ../rules/game { points_per_fetch }
 import ../rules/neighbor { Neighbor }
 import ../saves
@@ -80,9 +80,7 @@ pub view Encores(on.new_week) {
 }
 
 fn copy_link() {
-  week = saves.current
-  kind = if week.is_fetch { "&fetch=1" } else { "" }
-  link = "{window.location.origin}/?yard={week.seed}&dog={week.neighbor.name}{kind}"
+  link = links.write(saves.current)
   if await Clipboard.write(link) {
     toasts.show("Link copied. A friend will get the same yard and the same finds.", kind: :success)
   } else {
