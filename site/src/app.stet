@@ -1,5 +1,6 @@
 import icons { Icon }
 import widgets/toasts
+import ./best_scores
 import ./keys
 import ./saves
 import ./session
@@ -17,7 +18,7 @@ import ./words
 
 // No handler saves the week without first looking for another tab's moves, or has another way to.
 claim before saves.save() { saves.catch_up returned false }
-claim never uses Storage.set except [saves.save, saves.note_score, sound.toggle]
+claim never uses Storage.set except [saves.save, best_scores.note, sound.toggle]
 
 var is_choosing_week = false
 var is_reading_help = false

@@ -1,24 +1,15 @@
-// The playthrough that's open, which is kept in the browser along with the best scores.
-import json { Json }
+// The playthrough that's open, which is kept in the browser.
 import storage
 import ./links
 import ./rules/game { Move }
 import ./rules/neighbor { Neighbor }
 import ./rules/playthrough { Playthrough }
 
-// `by_neighbor` is for plain weeks.
-data BestScores is Json {
-  by_neighbor: Map<Neighbor, Int> = Map(),
-  with_fetch: Map<Neighbor, Int> = Map(),
-}
-
 live stored = storage.slot(
   "week",
   Playthrough { seed: 0, neighbor: :biscuit },
   on.outside_change: follow_save(),
 )
-
-live best_scores = storage.slot("best", BestScores {})
 
 pub var current = opening()
 
@@ -71,17 +62,4 @@ pub fn leave_link() {
 fn save() {
   @stored.set(@current)
   links.clear_address()
-}
-
-pub fn best_against(neighbor: Neighbor, is_fetch: Bool) -> Int? {
-  scores = @best_scores.value
-  if is_fetch { scores.with_fetch.get(neighbor) } else { scores.by_neighbor.get(neighbor) }
-}
-
-pub fn note_score(neighbor: Neighbor, is_fetch: Bool, points: Int) {
-  @best_scores.change(scores => {
-    edit of_kind = if is_fetch { scores.with_fetch } else { scores.by_neighbor }
-    edit best = of_kind.get_or_insert(neighbor, 0)
-    best = max(best, points)
-  })
 }

@@ -1,3 +1,4 @@
+import json
 import test_tabs { BrowserTab, css, open_blank_tab, open_tab, wait }
 import ./driver {
   careless_monday, days_of_bluffing, fetch_link, fetch_week, heading, miss_save, open_game, pick,
@@ -153,23 +154,6 @@ test "a move in a link's yard replaces the saved week" {
   tab.reload()
   expect tab.is_visible("Baron, next door")
   expect pile(tab, :poppy) == "bone" and pile(tab, :iris) == "empty"
-}
-
-test "a worse week doesn't replace a best score" {
-  var idle = days_of_bluffing(7, neighbor: :baron)
-  _ = idle.moves.pop()
-  tab = open_blank_tab()
-  store_week(tab, idle)
-  tab.store(:local, "best", `{"by_neighbor":[["baron",40]]}`)
-  tab.visit("/")
-  tab.click("See what he was thinking")
-  expect tab.texts(css(".medal")) == ["0"]
-  tab.click("Play again")
-  expect tab.texts(css(".badge")) == ["Your best: 40"]
-
-  // That score was saved before there was fetch, so it's a plain week's.
-  tab.click("Play fetch")
-  expect tab.texts(css(".badge")) == []
 }
 
 test "a link says that digging there ends your week, and offers the way back" {

@@ -1,4 +1,5 @@
 // The game that's being played, and what the player is about to do in it.
+import ./best_scores
 import ./picture/motion { Motion }
 import ./playback { Cue }
 import ./rules/cards { Card }
@@ -96,7 +97,7 @@ pub fn play(move: Move) {
   sound.play(if @latest.points() > points_before { :bigger_set } else { sound_of(move) })
   if move == :sleep { sound_raid_result() }
   if @latest.phase == :over {
-    saves.note_score(@latest.neighbor, saves.current.is_fetch, @latest.points())
+    best_scores.note(@latest.neighbor, saves.current.is_fetch, @latest.points())
   }
 
   // Bluffs often come in pairs, so the second shouldn't bury a card by surprise.

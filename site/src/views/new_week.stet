@@ -1,6 +1,7 @@
 // The ways to begin another week.
 import widgets/dialog
 import widgets/toasts
+import ../best_scores
 import ../links
 import ../rules/game { points_per_fetch }
 import ../rules/neighbor { Neighbor }
@@ -49,7 +50,7 @@ pub view NewWeek(on.close) {
           <Portrait neighbor={neighbor}/>
           <span>
             <strong>{neighbor.label}</strong>
-            if saves.best_against(neighbor, @is_fetch) is some(best) {
+            if best_scores.against(neighbor, @is_fetch) is some(best) {
               <span class="badge">"Your best: {best}"</span>
             }
             <small>{words.habit(neighbor)}</small>
