@@ -82,10 +82,13 @@ fn lift(spot: Spot?) {
   intend(Intent { lifted: spot })
 }
 
+// The view that shows `excuse` has to give it this id, so that a refusal can scroll to it.
+pub const prompt_id = "prompt"
+
 // The prompt gives the reason. Scrolling to it leaves the focus where it is.
 fn refuse(why: Str) {
   intend(Intent { ..@intent, excuse: why })
-  Window.scroll_into_view("prompt")
+  Window.scroll_into_view(prompt_id)
 }
 
 pub fn play(move: Move) {
@@ -120,6 +123,8 @@ pub fn begin(playthrough: Playthrough) -> Bool {
   playback.cancel()
   saves.open(playthrough)
   intend(Intent {})
+
+  // The page would keep the last week's scroll, which on a short screen can hide the first move.
   Window.scroll("html", 0, 0)
   true
 }

@@ -17,8 +17,9 @@ pub view NewWeek(on.close) {
     if session.begin(saves.fresh(neighbor, is_fetch: @is_fetch)) { on.close() }
   }
 
-  // Another tab can give you a week to lose while you're down at the dogs.
-  task show_warning {
+  // The warning is at the top, and another tab can give you a week to lose while you're down at the
+  // dogs.
+  task scroll_to_top {
     restart on saves.current
 
     Window.scroll("week-chooser", 0, 0)

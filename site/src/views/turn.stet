@@ -16,7 +16,7 @@ pub view Turn() {
       :midnight(_) if session.is_raid_playing => <Asleep/>
       :midnight(moves_left) => <Midnight moves_left={moves_left}/>
       :raided => <Raided/>
-      :over => <h2>"The week is over"</h2>
+      :over => {}  // The page shows the week's end in place of this panel.
     }
   </section>
 }
@@ -87,14 +87,23 @@ view Undo() {
   </button>
 }
 
-view Face(held: Card?) {
+// A place in a dog's mouth. If it has a card and a `dig`, it's the button that chooses that dig.
+view Face(held: Card?, dig: Dig? = none) {
   if held is some(card) {
-    <div class="face {card.kind.name}" class.golden={card.is_golden}>
-      <Thing card={card}/>{card.label()}<Tag card={card}/>
-    </div>
+    if dig is some(tool) {
+      <Tool dig={tool} class="face {card.kind.name}" class.golden={card.is_golden}>
+        <Front card={card}/>
+      </Tool>
+    } else {
+      <div class="face {card.kind.name}" class.golden={card.is_golden}><Front card={card}/></div>
+    }
   } else {
     <div class="face vacant"></div>
   }
+}
+
+view Front(card: Card) {
+  <Thing card={card}/>{card.label()}<Tag card={card}/>
 }
 
 view Tag(card: Card) {
@@ -105,7 +114,7 @@ view Tag(card: Card) {
 }
 
 view Prompt(text: Str, note: Text? = none) {
-  <p id="prompt" role="status" class.danger={session.excuse is not none}>
+  <p id={session.prompt_id} role="status" class.danger={session.excuse is not none}>
     if note is some(news) { <b>"{news} "</b> }
     if session.excuse is some(excuse) { {excuse} } else { {text} }
   </p>
@@ -116,18 +125,13 @@ view Tool(dig: Dig, children: view(), ...button) {
 }
 
 view Mouth() {
+  can_bury = session.game.phase is :daylight(_)
+
   <div class="cards">
     <div class="mouth" role="group" aria-label="In your mouth">
       <h3>"In your mouth"</h3>
       for slot in 0..mouth_size {
-        held = session.mouth.get(slot)
-        if session.game.phase is :daylight(_) and held is some(card) {
-          <Tool dig={:bury(slot)} class="face {card.kind.name}" class.golden={card.is_golden}>
-            <Thing card={card}/>{card.label()}<Tag card={card}/>
-          </Tool>
-        } else {
-          <Face held={held}/>
-        }
+        <Face held={session.mouth.get(slot)} dig={if can_bury { :bury(slot) } else { none }}/>
       }
     </div>
     if not session.game.stash.finds.is_empty() {
