@@ -1,3 +1,4 @@
+// The page, and the claims that cover every handler on it.
 import icons { Icon }
 import widgets/toasts
 import ./best_scores
